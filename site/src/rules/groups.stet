@@ -1,0 +1,93 @@
+// Reads a table of confusions: into how many runs of neighbors can the dial be split, so that she
+// keeps each run apart from the rest?
+import ./confusions { Confusions }
+import ./dial { Setting }
+
+// The settings from `first` to `last`, with none left out between them.
+pub data Group { first: Setting, last: Setting } where first <= last
+
+pub fn Group.has(self, setting: Setting) -> Bool { @first <= setting <= @last }
+
+pub fn Group.label(self) -> Text {
+  if @first == @last { "{@first}" } else { "{@first}–{@last}" }
+}
+
+// How many slices were cut at one of the group's settings.
+pub fn Group.slices(self, table: Confusions) -> Size {
+  table.answers.count(answer => @has(answer.cut))
+}
+
+// How many of those were also called as one of its settings.
+pub fn Group.hits(self, table: Confusions) -> Size {
+  table.answers.count(answer => @has(answer.cut) and @has(answer.called))
+}
+
+// She keeps a group apart if at least three of its slices in four were called within it.
+pub fn Group.is_kept_apart(self, table: Confusions) -> Bool {
+  4 * @hits(table) >= 3 * @slices(table)
+}
+
+// The groups cover the settings from 1 to `last` in order, with no gap and no overlap.
+pub spec fn covers(groups: [Group], last: Int) -> Bool {
+  if groups.is_empty() { return last == 0 }
+  groups[0].first == 1
+    and groups[groups.size - 1].last == last
+    and every i in 1..groups.size { groups[i].first == groups[i - 1].last + 1 }
+}
+
+pub spec fn is_clear_split(groups: [Group], table: Confusions, last: Int) -> Bool {
+  covers(groups, last) and every group in groups { group.is_kept_apart(table) }
+}
+
+// The split with the most groups that she keeps apart. Its size is her score.
+pub fn finest_split(table: Confusions) -> List<Group> {
+  claim is_clear_split(result, table, table.size)
+  claim every other: List<Group> {
+    if is_clear_split(other, table, table.size) { other.size <= result.size }
+  }
+
+  finest_split_up_to(table, table.size) else [Group { first: 1, last: table.size }]
+}
+
+// Tries every split, of which there are at most 256. Between two with as many groups, the one with
+// more hits wins, and then the one that merges at the thick end, where steps are harder to see.
+fn finest_split_up_to(table: Confusions, last: Int) -> List<Group>? {
+  require 0 <= last <= table.size
+
+  claim if result is some(groups) { is_clear_split(groups, table, last) }
+  claim every other: List<Group> {
+    if is_clear_split(other, table, last) { result is some(groups) and other.size <= groups.size }
+  }
+
+  if last == 0 { return List<Group>() }
+
+  var best: List<Group>? = none
+  for first in 1..=last {
+    invariant if best is some(groups) { is_clear_split(groups, table, last) }
+    invariant every other: List<Group> {
+      if is_clear_split(other, table, last) and other[other.size - 1].first < first {
+        best is some(groups) and other.size <= groups.size
+      }
+    }
+
+    // A clear split that ends with this group is a clear split of the rest, and one more.
+    prove every other: List<Group> {
+      if is_clear_split(other, table, last) and other[other.size - 1].first == first {
+        is_clear_split(other[..other.size - 1], table, first - 1)
+      }
+    }
+
+    group = Group { first, last }
+    if not group.is_kept_apart(table) { continue }
+    var split = finest_split_up_to(table, first - 1) else continue
+    split.push(group)
+    if best is some(leader) and merit(split, table) <= merit(leader, table) { continue }
+    best = split
+  }
+
+  best
+}
+
+fn merit(groups: [Group], table: Confusions) -> (Int, Int) {
+  (groups.size, groups.sum(group => group.hits(table)))
+}

@@ -1,0 +1,30 @@
+import ./helpers { table_of }
+
+fn split_of(rows: [Str]) -> Text {
+  finest_split(table_of(rows)).map(group => group.label()).join(" ")
+}
+
+test "three calls in four keep a setting apart, and two don't" {
+  expect split_of(["1112", "2223", "3332"]) == "1 2 3"
+  expect split_of(["1111", "2233", "3333"]) == "1 2–3"
+  expect split_of(["1111", "2211", "3333"]) == "1–2 3"
+}
+
+test "someone who always calls the same number keeps nothing apart" {
+  expect split_of(["2222", "2222", "2222", "2222", "2222"]) == "1–5"
+}
+
+test "two settings that are swapped are merged with the one between them" {
+  expect split_of(["1111", "4444", "3333", "2222", "5555"]) == "1 2–4 5"
+}
+
+test "a good first group isn't taken if it would spoil the rest" {
+  expect split_of(["1111", "1111", "3333", "4444"]) == "1–2 3 4"
+}
+
+test "a doubtful setting joins the neighbor that it was called more often" {
+  expect split_of(["1111", "1123", "3333"]) == "1–2 3"
+  expect split_of(["1111", "1233", "3333"]) == "1 2–3"
+}
+
+test "a tie merges at the thick end" { expect split_of(["1111", "1223", "3333"]) == "1 2–3" }
