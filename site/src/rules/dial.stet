@@ -17,9 +17,21 @@ pub type DialSize = Int where 2 <= it <= most_settings
 // A higher number always cuts a thicker slice.
 pub type Dial { pub readonly thicknesses: List<Thickness> }
   where 2 <= thicknesses.size <= most_settings
-  claim every i in 1..@thicknesses.size { @thicknesses[i - 1] < @thicknesses[i] }
+  claim is_rising(@thicknesses)
 
 pub Dial is Json
+
+pub fn is_rising(thicknesses: [Thickness]) -> Bool {
+  every later in 0..thicknesses.size {
+    every earlier in 0..later { thicknesses[earlier] < thicknesses[later] }
+  }
+}
+
+pub fn Dial.new(take thicknesses: List<Thickness>) -> Dial {
+  proved require 2 <= thicknesses.size <= most_settings and is_rising(thicknesses)
+
+  Dial { thicknesses }
+}
 
 // The shop's own dials all cover the same range in even steps, so more settings means finer steps.
 pub fn Dial.house(size: DialSize) -> Dial {
