@@ -1,4 +1,7 @@
+import ./block { Block }
 import ./confusions { Answer, Confusions }
+import ./dial { Dial }
+import ./look { Cue }
 
 // Each row lists what one setting was called, so "1112" is three calls of 1 and one of 2.
 pub fn table_of(rows: [Str]) -> Confusions {
@@ -8,4 +11,15 @@ pub fn table_of(rows: [Str]) -> Confusions {
   }
 
   table
+}
+
+// Plays a whole block, calling each setting as `calls` says. "112" calls both 1 and 2 as 1.
+pub fn played(dial: Dial, calls: Str, cue: Cue? = none) -> Block {
+  var block = Block.deal(dial, cue, 1, 2)
+  for turn in 0..block.size() {
+    cut = dial.thicknesses.find(block.slice(turn).thickness) else panic("it's not on the dial")
+    expect block.call(Int(calls[cut] - '0'))
+  }
+
+  block
 }

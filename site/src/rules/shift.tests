@@ -1,0 +1,40 @@
+import ./helpers { played }
+
+fn after_nine(calls: Str) -> Shift {
+  var shift = Shift()
+  expect shift.record(:nine, played(Dial.house(9), calls))
+  shift
+}
+
+test "her own dial and the cues wait for the full dial" {
+  open = Round.all.filter(round => Shift().dial_for(round) is not none)
+  expect open == [Round.three, :five, :seven, :nine]
+
+  shift = after_nine("222555888")
+  expect shift.dial_for(:own) == Dial([22, 40, 58])
+  expect shift.dial_for(:stripes) == Dial.house(9)
+}
+
+test "a block is refused if it's unfinished, or isn't this round's" {
+  var shift = after_nine("222555888")
+  expect not shift.record(:three, Block.deal(Dial.house(3), none, 1, 2))
+  expect not shift.record(:own, played(Dial.house(3), "123"))
+  expect not shift.record(:nine, played(Dial.house(9), "123456789", cue: :stripes))
+  expect shift == after_nine("222555888")
+}
+
+test "a score on her own dial lasts for as long as that's the dial proposed" {
+  var shift = after_nine("222555888")
+  expect shift.record(:own, played(Dial([22, 40, 58]), "123"))
+  expect shift.record(:nine, played(Dial.house(9), "111444777"))
+  expect shift.outcome(:own)?.kept_apart() == 3
+  expect shift.record(:nine, played(Dial.house(9), "122555888"))
+  expect shift.outcome(:own) is none
+}
+
+test "a saved shift reads back, unless its rows have been made unequal" {
+  shift = after_nine("222555888")
+  saved = json.encode(shift)
+  expect json.try_decode<Shift>(saved) == shift
+  expect json.try_decode<Shift>(saved.replace(`"cut":1`, `"cut":2`)) is none
+}
