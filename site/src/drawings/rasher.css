@@ -1,0 +1,5 @@
+.shadow { fill: #5a3a1a; opacity: 0.3; filter: blur(2px) }
+.meat { fill: #b8402f }
+.rind { fill: #7f271b }
+.blush { fill: #d9735c }
+.fat { fill: #fdebd6 }
