@@ -19,6 +19,7 @@
 
 html, body { background: var(--wall) }
 
+h1, h2, h3, p, figure { margin: 0 }
 h1, h2, h3 { font-family: var(--font-heading); letter-spacing: -0.01em }
 
 /* The awning is a row of stripes, with a half circle cut to the shape of each one's end. */
@@ -42,7 +43,65 @@ h1, h2, h3 { font-family: var(--font-heading); letter-spacing: -0.01em }
 .sign { display: flex; align-items: baseline; gap: 14px }
 .sign h1 { font-size: 1.9rem; font-style: italic; color: var(--primary-text); white-space: nowrap }
 
+/* The stages hang from a rail, like order tickets. */
+.tickets { gap: 8px; padding: 0 8px 8px; border: 0; border-top: 6px solid light-dark(#b9bfc5, #596068); border-radius: 3px; box-shadow: none; overflow-x: auto }
+
+.tickets [role=tab] {
+  flex: 1 0 auto;
+  justify-content: center;
+  height: 38px;
+  margin: 0;
+  padding: 0 12px;
+  border: 0;
+  border-radius: 0 0 6px 6px;
+  background: light-dark(#fff, #332b26);
+  box-shadow: 0 1px 3px #3a220a44;
+}
+
+.tickets [role=tab][aria-selected=true] { background: var(--enamel); color: var(--cream) }
+.tickets [role=tab]:disabled { background: none; opacity: 0.6 }
+
+/* Every screen with a slice on it uses this grid, so that the paper is always the same size. */
+.station {
+  display: grid;
+  grid-template: "stage words" auto "stage actions" 1fr "stage machine" auto / minmax(0, 1fr) 330px;
+  gap: 16px 32px;
+}
+
+.stage { grid-area: stage; display: grid; gap: 8px; align-content: start; width: 100%; max-width: max(480px, (100svh - 290px) * 12 / 7); justify-self: center }
+.words { grid-area: words; display: grid; gap: 10px; align-content: start }
+.actions { grid-area: actions; display: flex; flex-wrap: wrap; gap: 10px; align-content: start }
+.machine { grid-area: machine }
+
+.words h2 { font-size: 1.75rem; line-height: 1.15 }
+.eyebrow { color: var(--primary-text); font-size: 0.75rem; font-weight: 700; letter-spacing: 0.12em; text-transform: uppercase }
+.caption { display: flex; gap: 10px; align-items: center; justify-content: center; min-height: 32px; text-align: center }
+
+.keypad { display: flex; gap: 8px; padding: 0 calc(2.5% + 4px) }
+
+.key {
+  flex: 1 1 0;
+  min-width: 0;
+  height: 60px;
+  padding: 0;
+  border: 1px solid light-dark(#cdbb9c, #5d4f44);
+  background: light-dark(#fff, #332b26);
+  box-shadow: 0 3px 0 light-dark(#cdbb9c, #0d0a08);
+  font-size: 1.5rem;
+  font-weight: 700;
+  touch-action: manipulation;
+}
+
+.key:hover { border-color: var(--enamel) }
+.key:active { translate: 0 2px; box-shadow: none }
+.key.lit { background: var(--enamel); border-color: transparent; color: #fff }
+
 @media (max-width: 820px) {
+  .station { grid-template: "words" "stage" "actions" / minmax(0, 1fr); gap: 14px }
+  .machine { display: none }
+  .words h2 { font-size: 1.4rem }
+  .keypad { gap: 3px; padding: 0 }
+
   .shop { padding: 6px 12px 24px; gap: 10px }
   .sign h1 { font-size: 1.5rem }
 }

@@ -1,19 +1,48 @@
-import ./drawings/paper { Lineup, Paper }
-import ./rules/dial { Dial }
+import widgets/shortcuts
+import widgets/tabs
+import ./commands
+import ./counter { Stage }
+import ./screens/lesson { Lesson }
 
 view Page() {
-  <div>
+  var listener = shortcuts.Listener()
+
+  // A key that's held down counts once.
+  fn hear(event: KeyEvent) {
+    if event.repeat { return }
+    if @listener.press(event, commands.available) is some(command) { commands.run(command) }
+  }
+
+  <div on.keydown={hear(event)}>
     <div class="awning"></div>
     <div class="shop">
       <header class="sign">
         <h1>"Name That Slice"</h1>
         <p class="muted wide-only">"How many thicknesses can you hold in your head?"</p>
       </header>
+      <Tickets/>
       <main>
-        <Paper description="Every setting, side by side">
-          <Lineup dial={Dial.house(9)} cue={none}/>
-        </Paper>
+        <tabs.Panel id="stages"><Screen/></tabs.Panel>
       </main>
     </div>
   </div>
+}
+
+view Tickets() {
+  <tabs.Tabs
+    id="stages"
+    class="tickets"
+    aria-label="Your shift"
+    items={Stage.all}
+    selected={counter.stage}
+    on.select={counter.go_to(value)}
+  >
+    view label(stage) { {stage.label} }
+  </tabs.Tabs>
+}
+
+view Screen() {
+  (some(round), some(dial)) = (counter.round, counter.dial) else return
+
+  <Lesson round={round} dial={dial}/>
 }

@@ -3,3 +3,9 @@
 .rind { fill: #7f271b }
 .blush { fill: #d9735c }
 .fat { fill: #fdebd6 }
+
+@media (prefers-reduced-motion: no-preference) {
+  .rasher > * { animation: land 0.16s ease-out }
+}
+
+@keyframes land { from { opacity: 0; translate: 0 -18px } }

@@ -1,0 +1,43 @@
+// Where she is in the shift, and what's on the counter. None of this outlasts a reload.
+import ./rules/block { Slice }
+import ./rules/dial { Dial, Setting }
+import ./rules/look { Look }
+import ./rules/shift { Round, Shift }
+
+// The stages are the tickets along the top of the page.
+pub table Stage | label: Str   | round: Round? {
+  three         | "3 settings" | :three
+  five          | "5 settings" | :five
+  seven         | "7 settings" | :seven
+  nine          | "9 settings" | :nine
+}
+
+// A slice that's cut on request in a lesson.
+pub data Sample { dial: Dial, setting: Setting, slice: Slice, seed: Int }
+
+pub var stage = Stage.three
+var last_sample: Sample? = none
+
+pub live round: Round? = @stage.round
+pub live dial: Dial? = if @round is some(round) { Shift().dial_for(round) } else { none }
+
+// Another tab can change her own dial while a sample from the old one is on the paper.
+pub live sample: Sample? = if @last_sample?.dial == @dial { @last_sample } else { none }
+
+pub fn new_seed() -> Int { Random.below(1 << 48) }
+
+pub fn go_to(stage: Stage) {
+  @stage = stage
+  @last_sample = none
+}
+
+pub fn cut_sample(setting: Setting) {
+  if @dial is some(dial) and setting <= dial.size() {
+    seed = new_seed()
+    look = Look.by_chance(seed, 0).with_cue(@round?.cue, setting)
+    slice = Slice { thickness: dial.thickness(setting), look }
+    @last_sample = Sample { dial, setting, slice, seed }
+  }
+}
+
+pub fn show_lineup() { @last_sample = none }

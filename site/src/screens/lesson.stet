@@ -1,0 +1,63 @@
+// Before each block, she studies the dial for as long as she likes.
+import ../counter
+import ../drawings/paper { Lineup, Paper }
+import ../drawings/rasher { Rasher }
+import ../drawings/slicer { Slicer }
+import ../rules/dial { Dial, millimeters }
+import ../rules/shift { Round }
+import ./keypad { Keypad }
+
+pub view Lesson(round: Round, dial: Dial) {
+  <div class="station">
+    <div class="words">
+      <p class="eyebrow">"Lesson"</p>
+      <h2>{heading(round)}</h2>
+      <p>{advice(round)}</p>
+    </div>
+    <div class="stage">
+      if counter.sample is some(sample) {
+        <Paper description="One slice, cut at setting {sample.setting}">
+          <Rasher key={sample.seed} slice={sample.slice}/>
+        </Paper>
+        <p class="caption" role="status">
+          <span>
+            "This is a "
+            <strong>"{sample.setting}"</strong>
+            ", at {millimeters(sample.slice.thickness)}."
+          </span>
+          <button class="link" on.click={counter.show_lineup()}>"Show them all"</button>
+        </p>
+      } else {
+        <Paper description="Every setting, side by side">
+          <Lineup dial={dial} cue={round.cue}/>
+        </Paper>
+        <p class="caption" role="status">"Press a number to see that slice alone."</p>
+      }
+      <Keypad
+        dial={dial}
+        verb="Cut a"
+        lit={counter.sample?.setting}
+        on.press={counter.cut_sample(value)}
+      />
+    </div>
+    <div class="machine"><Slicer dial={dial} setting={counter.sample?.setting else 1}/></div>
+  </div>
+}
+
+table heading(round: Round) -> Str {
+  :three                           => "Thin, regular and thick"
+  :five                            => "Two more settings"
+  :seven                           => "Now there are seven"
+  :nine                            => "The full dial"
+  :own                             => "A dial for your eye"
+  :stripes or :length or :position => "Add a second cue"
+}
+
+table advice(round: Round) -> Str {
+  :three                           => "Learn each number by its thickness. Then the slices will come one at a time, and you'll call the setting that cut them."
+  :five                            => "The thinnest and the thickest are the same as before, but the steps are finer and the numbers have moved."
+  :seven                           => "Side by side, these are still plainly different. Try to fix each one in your mind on its own."
+  :nine                            => "This is the dial that the shop really uses. Your mistakes here will decide how your own dial is spaced."
+  :own                             => "The settings that you mixed up have been merged. See whether you can hold the ones that are left."
+  :stripes or :length or :position => "Here are all nine again, with something else to go on. Neighbors never share it."
+}

@@ -1,0 +1,37 @@
+import test_tabs { css, open_tab }
+import ../apprentice { slices_on_paper }
+
+with test_tabs
+
+test "the lineup draws each setting at its own thickness, from left to right" {
+  tab = open_tab("/")
+  tab.click("9 settings")
+  lineup = slices_on_paper(tab)
+  expect lineup.map(slice => slice.thickness) == [16, 22, 28, 34, 40, 46, 52, 58, 64]
+  expect lineup.sorted_by(slice => slice.across) == lineup
+  expect tab.texts(css(".numeral")).join("") == "123456789"
+}
+
+test "a number cuts that slice alone, by its button or by its key" {
+  tab = open_tab("/")
+  tab.click("5 settings")
+  tab.click("Cut a 2")
+  expect slices_on_paper(tab).map(slice => slice.thickness) == [28]
+  expect tab.is_visible("This is a 2, at 2.8 mm.")
+
+  tab.press("4")
+  tab.press("6")
+  expect slices_on_paper(tab).map(slice => slice.thickness) == [52]
+  expect tab.texts(css(".key.lit")) == ["4"] and tab.texts(css(".reading")) == ["4"]
+
+  tab.click("Show them all")
+  expect slices_on_paper(tab).size == 5
+}
+
+test "a sample doesn't follow her to another dial" {
+  tab = open_tab("/")
+  tab.click("3 settings")
+  tab.click("Cut a 2")
+  tab.click("7 settings")
+  expect slices_on_paper(tab).size == 7
+}
