@@ -9,6 +9,7 @@
 
   --wall: light-dark(#fbf6ec, #1f1a17);
   --enamel: #b23a2e;
+  --right: #2f7d4f;
   --cream: #fff8ea;
   --paper: light-dark(#ecd9b4, #d9c49c);
   --pencil: #4a3423;
@@ -73,6 +74,10 @@ h1, h2, h3 { font-family: var(--font-heading); letter-spacing: -0.01em }
 .actions { grid-area: actions; display: flex; flex-wrap: wrap; gap: 10px; align-content: start }
 .machine { grid-area: machine }
 
+.actions button { height: 46px; padding: 0 18px }
+.actions .primary { flex: 1 0 auto; font-size: 1.05rem }
+h2:focus-visible { outline: none }
+
 .words h2 { font-size: 1.75rem; line-height: 1.15 }
 .eyebrow { color: var(--primary-text); font-size: 0.75rem; font-weight: 700; letter-spacing: 0.12em; text-transform: uppercase }
 .caption { display: flex; gap: 10px; align-items: center; justify-content: center; min-height: 32px; text-align: center }
@@ -94,13 +99,23 @@ h1, h2, h3 { font-family: var(--font-heading); letter-spacing: -0.01em }
 
 .key:hover { border-color: var(--enamel) }
 .key:active { translate: 0 2px; box-shadow: none }
-.key.lit { background: var(--enamel); border-color: transparent; color: #fff }
+.key:is(.lit, .right, .wrong) { border-color: transparent; color: #fff }
+.key.lit { background: var(--pencil) }
+.key.right { background: var(--right) }
+.key.wrong { background: var(--enamel); text-decoration: line-through }
+
+.marks { display: flex; flex-wrap: wrap; gap: 6px }
+.marks span { width: 21px; aspect-ratio: 1; border: 2px solid light-dark(#d8c9ad, #5d4f44); border-radius: 50% }
+.marks .hit { background: var(--right); border-color: transparent }
+.marks .miss { border: 4px solid var(--destructive) }
 
 @media (max-width: 820px) {
   .station { grid-template: "words" "stage" "actions" / minmax(0, 1fr); gap: 14px }
   .machine { display: none }
   .words h2 { font-size: 1.4rem }
   .keypad { gap: 3px; padding: 0 }
+  .marks { gap: 4px }
+  .marks span { width: 14px }
 
   .shop { padding: 6px 12px 24px; gap: 10px }
   .sign h1 { font-size: 1.5rem }

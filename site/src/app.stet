@@ -1,7 +1,10 @@
+import widgets/dialog
 import widgets/shortcuts
 import widgets/tabs
 import ./commands
 import ./counter { Stage }
+import ./run
+import ./screens/calling { Calling }
 import ./screens/lesson { Lesson }
 
 view Page() {
@@ -10,7 +13,7 @@ view Page() {
   // A key that's held down counts once.
   fn hear(event: KeyEvent) {
     if event.repeat { return }
-    if @listener.press(event, commands.available) is some(command) { commands.run(command) }
+    if @listener.press(event, commands.available) is some(command) { commands.perform(command) }
   }
 
   <div on.keydown={hear(event)}>
@@ -25,16 +28,21 @@ view Page() {
         <tabs.Panel id="stages"><Screen/></tabs.Panel>
       </main>
     </div>
+    <dialog.ConfirmDialog/>
   </div>
 }
 
 view Tickets() {
+  // She can't look at another lesson in the middle of a block.
+  live closed = Stage.all.filter(stage => run.current is not none and stage != counter.stage)
+
   <tabs.Tabs
     id="stages"
     class="tickets"
     aria-label="Your shift"
     items={Stage.all}
     selected={counter.stage}
+    disabled={@closed.map(stage => Int(stage))}
     on.select={counter.go_to(value)}
   >
     view label(stage) { {stage.label} }
@@ -42,6 +50,11 @@ view Tickets() {
 }
 
 view Screen() {
+  if run.current is some(playing) {
+    <Calling playing={playing}/>
+    return
+  }
+
   (some(round), some(dial)) = (counter.round, counter.dial) else return
 
   <Lesson round={round} dial={dial}/>

@@ -1,5 +1,5 @@
 // Helpers for page tests. They know only what's drawn, as a person would.
-import test_tabs { BrowserTab, css }
+import test_tabs { BrowserTab, css, wait }
 
 // A slice as it's measured from the drawing. Its thickness is in tenths of a millimeter.
 pub data Seen { thickness: Int, length: Int, across: Int, stripes: Int }
@@ -27,3 +27,34 @@ pub fn numbers_in(text: Str) -> List<F64> {
 }
 
 fn whole(number: F64) -> Int { number.round().to_int() else panic("it's not a number") }
+
+pub const three_dial = [16, 40, 64]
+pub const nine_dial = [16, 22, 28, 34, 40, 46, 52, 58, 64]
+
+pub fn start_block(tab: BrowserTab) {
+  tab.click(css(".actions .primary"))
+  wait(500ms)
+}
+
+// Which of the dial's settings cut the one slice that's on the paper.
+pub fn setting_on_paper(tab: BrowserTab, dial: [Int]) -> Int {
+  [slice] = slices_on_paper(tab) else panic("there should be just one slice")
+  1 + (dial.find(slice.thickness) else panic("no setting cuts {slice.thickness}"))
+}
+
+// Plays a whole block, and returns its slices. Each row lists what to call one setting each time
+// that it comes, so "1112" is three calls of 1 and then one of 2.
+pub fn play_block(tab: BrowserTab, dial: [Int], rows: [Str]) -> ignorable List<Seen> {
+  start_block(tab)
+
+  var seen = List<Seen>()
+  for _ in 0..4 * dial.size {
+    setting = setting_on_paper(tab, dial)
+    times_before = seen.count(slice => slice.thickness == dial[setting - 1])
+    seen.extend(slices_on_paper(tab))
+    tab.press("{Char(rows[setting - 1][times_before])}")
+    wait(2s)
+  }
+
+  seen
+}

@@ -21,6 +21,21 @@ pub view Paper(description: Str, children: view()) {
   </svg>
 }
 
+// A slice's number, stuck beside it, where she's already looking.
+pub view Sticker(slice: Slice, setting: Setting, is_right: Bool? = none) {
+  live across = slice.look.across + if slice.look.across > 0 { -86 } else { 86 }
+
+  <g
+    class="sticker"
+    class.right={is_right == true}
+    class.wrong={is_right == false}
+    transform="translate({@across} {slice.look.down}) rotate(-8)"
+  >
+    <circle r="32"/>
+    <text>"{setting}"</text>
+  </g>
+}
+
 // Every setting of a dial side by side, each over its number.
 pub view Lineup(dial: Dial, cue: Cue?) {
   for setting in 1..=dial.size() {

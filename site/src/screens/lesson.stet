@@ -1,10 +1,12 @@
 // Before each block, she studies the dial for as long as she likes.
 import ../counter
-import ../drawings/paper { Lineup, Paper }
+import ../drawings/paper { Lineup, Paper, Sticker }
 import ../drawings/rasher { Rasher }
 import ../drawings/slicer { Slicer }
+import ../rules/block { repeats }
 import ../rules/dial { Dial, millimeters }
 import ../rules/shift { Round }
+import ../run
 import ./keypad { Keypad }
 
 pub view Lesson(round: Round, dial: Dial) {
@@ -18,11 +20,12 @@ pub view Lesson(round: Round, dial: Dial) {
       if counter.sample is some(sample) {
         <Paper description="One slice, cut at setting {sample.setting}">
           <Rasher key={sample.seed} slice={sample.slice}/>
+          <Sticker slice={sample.slice} setting={sample.setting}/>
         </Paper>
         <p class="caption" role="status">
           <span>
-            "This is a "
-            <strong>"{sample.setting}"</strong>
+            "This is "
+            <strong>"setting {sample.setting}"</strong>
             ", at {millimeters(sample.slice.thickness)}."
           </span>
           <button class="link" on.click={counter.show_lineup()}>"Show them all"</button>
@@ -35,10 +38,13 @@ pub view Lesson(round: Round, dial: Dial) {
       }
       <Keypad
         dial={dial}
-        verb="Cut a"
+        verb="Cut"
         lit={counter.sample?.setting}
         on.press={counter.cut_sample(value)}
       />
+    </div>
+    <div class="actions">
+      <button class="primary" on.click={run.start()}>"Call {repeats * dial.size()} slices"</button>
     </div>
     <div class="machine"><Slicer dial={dial} setting={counter.sample?.setting else 1}/></div>
   </div>

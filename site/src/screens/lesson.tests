@@ -15,9 +15,9 @@ test "the lineup draws each setting at its own thickness, from left to right" {
 test "a number cuts that slice alone, by its button or by its key" {
   tab = open_tab("/")
   tab.click("5 settings")
-  tab.click("Cut a 2")
+  tab.click("Cut 2")
   expect slices_on_paper(tab).map(slice => slice.thickness) == [28]
-  expect tab.is_visible("This is a 2, at 2.8 mm.")
+  expect tab.is_visible("This is setting 2, at 2.8 mm.")
 
   tab.press("4")
   tab.press("6")
@@ -31,7 +31,7 @@ test "a number cuts that slice alone, by its button or by its key" {
 test "a sample doesn't follow her to another dial" {
   tab = open_tab("/")
   tab.click("3 settings")
-  tab.click("Cut a 2")
+  tab.click("Cut 2")
   tab.click("7 settings")
   expect slices_on_paper(tab).size == 7
 }

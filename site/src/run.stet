@@ -1,0 +1,81 @@
+// The block that's being played, and its pace.
+import widgets/dialog
+import ./counter { new_seed }
+import ./rules/block { Block, Slice }
+import ./rules/confusions { Answer }
+import ./rules/dial { Setting }
+import ./rules/shift { Round }
+
+// The paper is bare between slices, so that one can't be compared with the next.
+const cutting_time = 400ms
+const time_to_see_right = 600ms
+const time_to_see_wrong = 1400ms
+
+pub type Phase = cutting | asking | marked(Answer)
+pub data Run { round: Round, block: Block, phase: Phase = :cutting }
+
+// The slice that's on the paper. It stays there while its answer is marked.
+pub fn Run.slice(self) -> Slice? {
+  match @phase {
+    :cutting => none
+    :asking => @block.slice(@block.table.total())
+    :marked(_) => @block.slice(@block.table.total() - 1)
+  }
+}
+
+pub var current: Run? = none
+
+live phase = @current?.phase
+
+pub fn start() {
+  (some(round), some(dial)) = (counter.round, counter.dial) else return
+  if @current is not none { return }
+
+  counter.show_lineup()
+  @current = Run { round, block: Block.deal(dial, round.cue, new_seed(), new_seed()) }
+}
+
+// A call counts only while a slice is waiting for one, so a second press can't answer the next.
+pub fn call(setting: Setting) {
+  if edit @current is some(run) and run.phase == :asking and run.block.call(setting) {
+    run.phase = :marked(run.block.table.answers.last() else panic("the call wasn't added"))
+  }
+}
+
+task keep_pace {
+  restart on @phase
+
+  match @phase {
+    some(:cutting) => await sleep(cutting_time)
+    some(:marked(answer)) =>
+      await sleep(if answer.is_right() { time_to_see_right } else { time_to_see_wrong })
+    some(:asking) | none => return
+  }
+
+  move_on()
+}
+
+fn move_on() {
+  if @current?.block.is_finished() == true { @current = none }
+  if edit @current is some(run) {
+    run.phase = if run.phase == :cutting { :asking } else { :cutting }
+  }
+}
+
+pub action stop() {
+  skip if running
+
+  run = @current else return
+  has_calls_to_lose = run.block.table.total() > 0 and not run.block.is_finished()
+  if has_calls_to_lose and not await confirm_stop() { return }
+  @current = none
+}
+
+fn confirm_stop() -> Bool {
+  await dialog.confirm(
+    "Stop this block?",
+    detail: "Only a whole block is scored, so the calls that you've made in this one will be dropped.",
+    accept: "Drop the block",
+    decline: "Keep going",
+  )
+}

@@ -1,0 +1,97 @@
+import test_tabs { BrowserTab, css, open_tab, wait }
+import ../apprentice { play_block, setting_on_paper, slices_on_paper, start_block, three_dial }
+
+with test_tabs
+
+fn in_a_block() -> BrowserTab {
+  tab = open_tab("/")
+  tab.click("3 settings")
+  start_block(tab)
+  tab
+}
+
+fn tally(tab: BrowserTab) -> Text { tab.texts(css(".tally")).join("") }
+
+test "a block shows each thickness four times, at lengths and places that vary" {
+  tab = open_tab("/")
+  tab.click("3 settings")
+  seen = play_block(tab, three_dial, ["1111", "2222", "3333"])
+  expect seen.map(slice => slice.thickness).sorted()
+    == [16, 16, 16, 16, 40, 40, 40, 40, 64, 64, 64, 64]
+
+  thin = seen.filter(slice => slice.thickness == 16)
+  expect Set.of(thin.map(slice => slice.length)).size > 1
+  expect Set.of(thin.map(slice => slice.across)).size > 1
+  expect not tab.is_visible("Name that slice")
+}
+
+test "the setting is hidden until she calls, and then it's shown with the slice" {
+  tab = in_a_block()
+  (slice, cut) = (slices_on_paper(tab), setting_on_paper(tab, three_dial))
+  expect tab.texts(css(".reading")) == ["?"]
+  expect tab.count(css(".needle, .sticker, .dial-number.set, .key.right, .key.lit")) == 0
+
+  wrong = cut % 3 + 1
+  tab.click("Call {wrong}")
+  expect tab.is_visible("It's setting {cut}, and you called {wrong}.")
+  expect tab.texts(css(".key.right")) == ["{cut}"] and tab.texts(css(".key.wrong")) == ["{wrong}"]
+  expect tab.texts(css(".reading")) == ["{cut}"] and tab.count(css(".needle")) == 1
+  expect tab.texts(css(".sticker.wrong")) == ["{cut}"]
+  expect slices_on_paper(tab) == slice and tally(tab) == "Slice 1 of 12 · 0 right"
+
+  wait(2s)
+  next = setting_on_paper(tab, three_dial)
+  tab.click("Call {next}")
+  expect tab.is_visible("Yes, it's setting {next}.") and tally(tab) == "Slice 2 of 12 · 1 right"
+  expect tab.count(css(".miss:first-child")) == 1 and tab.count(css(".hit")) == 1
+}
+
+test "the paper is bare between slices, and a call made then doesn't count" {
+  tab = in_a_block()
+  tab.press("{setting_on_paper(tab, three_dial)}")
+  wait(800ms)
+  expect slices_on_paper(tab).is_empty()
+  tab.press("1")
+  wait(1m)
+  expect tally(tab) == "Slice 2 of 12 · 1 right" and tab.is_visible("Which setting cut this?")
+}
+
+test "a double click, a held key and a number that's off the dial don't add answers" {
+  tab = in_a_block()
+  tab.press("4")
+  expect tab.count(css(".hit, .miss")) == 0
+
+  tab.double_click("Call 2")
+  wait(2s)
+  expect tab.count(css(".hit, .miss")) == 1
+
+  tab.key_down("2")
+  wait(2s)
+  tab.key_repeat("2")
+  expect tab.count(css(".hit, .miss")) == 2
+}
+
+test "stopping asks first, and the next block starts afresh" {
+  tab = in_a_block()
+  expect tab.is_disabled("5 settings")
+  tab.press("1")
+  tab.press("escape")
+  wait(2s)
+  tab.press("1")
+  tab.click("Keep going")
+  expect tab.count(css(".hit, .miss")) == 1
+
+  tab.press("1")
+  tab.click("Stop")
+  tab.click("Drop the block")
+  expect tab.is_enabled("5 settings")
+  start_block(tab)
+  wait(5s)
+  expect tally(tab) == "Slice 1 of 12 · 0 right" and slices_on_paper(tab).size == 1
+}
+
+test "a block with no calls in it stops without a question" {
+  tab = in_a_block()
+  tab.click("Stop")
+  expect tab.is_visible("Call 12 slices")
+}
