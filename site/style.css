@@ -82,6 +82,11 @@ h2:focus-visible { outline: none }
 .eyebrow { color: var(--primary-text); font-size: 0.75rem; font-weight: 700; letter-spacing: 0.12em; text-transform: uppercase }
 .caption { display: flex; gap: 10px; align-items: center; justify-content: center; min-height: 32px; text-align: center }
 
+.sheet { padding: 18px 20px; border-radius: 6px; background: var(--card); box-shadow: 0 1px 2px #3a220a33, 0 10px 24px -10px #3a220a55 }
+
+.groups { display: flex; flex-wrap: wrap; gap: 6px; margin: 2px 0; padding: 0; list-style: none }
+.groups li { display: grid; margin: 0; padding: 4px 9px; border: 2px solid var(--foreground); border-radius: 7px; line-height: 1.25; text-align: center }
+
 .keypad { display: flex; gap: 8px; padding: 0 calc(2.5% + 4px) }
 
 .key {
@@ -112,6 +117,7 @@ h2:focus-visible { outline: none }
 @media (max-width: 820px) {
   .station { grid-template: "words" "stage" "actions" / minmax(0, 1fr); gap: 14px }
   .machine { display: none }
+  .sheet { padding: 12px 10px 14px 6px }
   .words h2 { font-size: 1.4rem }
   .keypad { gap: 3px; padding: 0 }
   .marks { gap: 4px }

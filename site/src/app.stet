@@ -1,11 +1,14 @@
 import widgets/dialog
 import widgets/shortcuts
 import widgets/tabs
+import widgets/toasts
+import widgets/tooltips
 import ./commands
 import ./counter { Stage }
 import ./run
 import ./screens/calling { Calling }
 import ./screens/lesson { Lesson }
+import ./screens/report { Report }
 
 view Page() {
   var listener = shortcuts.Listener()
@@ -29,6 +32,8 @@ view Page() {
       </main>
     </div>
     <dialog.ConfirmDialog/>
+    <toasts.ToastList/>
+    <tooltips.Tooltips/>
   </div>
 }
 
@@ -57,5 +62,9 @@ view Screen() {
 
   (some(round), some(dial)) = (counter.round, counter.dial) else return
 
-  <Lesson round={round} dial={dial}/>
+  if counter.outcome is some(outcome) {
+    <Report round={round} outcome={outcome}/>
+  } else {
+    <Lesson round={round} dial={dial}/>
+  }
 }

@@ -58,3 +58,11 @@ pub fn play_block(tab: BrowserTab, dial: [Int], rows: [Str]) -> ignorable List<S
 
   seen
 }
+
+pub const five_dial = [16, 28, 40, 52, 64]
+
+// The table of confusions, with a word for each row and a dot for an empty cell.
+pub fn table_rows(tab: BrowserTab) -> List<Text> {
+  cells = tab.texts(css(".matrix tbody td")).map(cell => if cell.is_empty() { "." } else { cell })
+  cells.chunks(tab.count(css(".matrix tbody tr"))).map(row => row.join(""))
+}

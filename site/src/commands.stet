@@ -9,7 +9,7 @@ pub type Action = cut(Setting) | call(Setting) | stop
 pub live available: List<Command<Action>> = if run.current is some(playing) {
   digits(playing.block.dial, "Call", setting => :call(setting))
     + [Command { id: Action.stop, label: "Stop the block", keys: "escape" }]
-} else if counter.dial is some(dial) {
+} else if counter.outcome is none and counter.dial is some(dial) {
   digits(dial, "Cut", setting => :cut(setting))
 } else {
   []

@@ -1,8 +1,9 @@
 // Where she is in the shift, and what's on the counter. None of this outlasts a reload.
+import ./progress
 import ./rules/block { Slice }
 import ./rules/dial { Dial, Setting }
 import ./rules/look { Look }
-import ./rules/shift { Round, Shift }
+import ./rules/shift { Outcome, Round }
 
 // The stages are the tickets along the top of the page.
 pub table Stage | label: Str   | round: Round? {
@@ -12,24 +13,43 @@ pub table Stage | label: Str   | round: Round? {
   nine          | "9 settings" | :nine
 }
 
+pub fn Stage.next(self) -> Stage? { Stage.all.get(Int(self) + 1) }
+
 // A slice that's cut on request in a lesson.
 pub data Sample { dial: Dial, setting: Setting, slice: Slice, seed: Int }
 
-pub var stage = Stage.three
+pub var stage = first_unplayed()
+var is_studying_again = false
 var last_sample: Sample? = none
 
 pub live round: Round? = @stage.round
-pub live dial: Dial? = if @round is some(round) { Shift().dial_for(round) } else { none }
+pub live dial: Dial? = if @round is some(round) { progress.shift.dial_for(round) } else { none }
+
+// A round that she has played opens on its results, and any other on its lesson.
+pub live outcome: Outcome? = if @round is some(round) and not @is_studying_again {
+  progress.shift.outcome(round)
+} else {
+  none
+}
 
 // Another tab can change her own dial while a sample from the old one is on the paper.
 pub live sample: Sample? = if @last_sample?.dial == @dial { @last_sample } else { none }
 
 pub fn new_seed() -> Int { Random.below(1 << 48) }
 
+fn first_unplayed() -> Stage {
+  Stage.all.first_where(
+    stage => stage.round is some(round) and progress.shift.outcome(round) is none
+  ) else :nine
+}
+
 pub fn go_to(stage: Stage) {
   @stage = stage
+  @is_studying_again = false
   @last_sample = none
 }
+
+pub fn study_again() { @is_studying_again = true }
 
 pub fn cut_sample(setting: Setting) {
   if @dial is some(dial) and setting <= dial.size() {

@@ -1,6 +1,8 @@
 // The block that's being played, and its pace.
 import widgets/dialog
+import widgets/toasts
 import ./counter { new_seed }
+import ./progress
 import ./rules/block { Block, Slice }
 import ./rules/confusions { Answer }
 import ./rules/dial { Setting }
@@ -37,9 +39,25 @@ pub fn start() {
 
 // A call counts only while a slice is waiting for one, so a second press can't answer the next.
 pub fn call(setting: Setting) {
-  if edit @current is some(run) and run.phase == :asking and run.block.call(setting) {
-    run.phase = :marked(run.block.table.answers.last() else panic("the call wasn't added"))
+  var run = @current else return
+  if run.phase != :asking or not run.block.call(setting) { return }
+
+  run.phase = :marked(run.block.table.answers.last() else panic("the call wasn't added"))
+  if run.block.is_finished() { finish(run.round, run.block) }
+  @current = run
+}
+
+// The block is saved at its last call, without waiting for that call's mark to clear.
+fn finish(round: Round, block: Block) {
+  if not progress.record(round, block) {
+    toasts.show(
+      "That block wasn't scored, because your shift changed in another tab.",
+      kind: :warning,
+      duration: 0s,
+    )
   }
+
+  counter.go_to(counter.stage)
 }
 
 task keep_pace {

@@ -3,6 +3,7 @@ import ../counter
 import ../drawings/paper { Lineup, Paper, Sticker }
 import ../drawings/rasher { Rasher }
 import ../drawings/slicer { Slicer }
+import ../progress
 import ../rules/block { repeats }
 import ../rules/dial { Dial, millimeters }
 import ../rules/shift { Round }
@@ -45,6 +46,9 @@ pub view Lesson(round: Round, dial: Dial) {
     </div>
     <div class="actions">
       <button class="primary" on.click={run.start()}>"Call {repeats * dial.size()} slices"</button>
+      if progress.shift.outcome(round) is not none {
+        <button on.click={counter.go_to(counter.stage)}>"Last results"</button>
+      }
     </div>
     <div class="machine"><Slicer dial={dial} setting={counter.sample?.setting else 1}/></div>
   </div>

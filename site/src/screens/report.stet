@@ -1,0 +1,42 @@
+// How a finished block went.
+import ../counter
+import ../rules/groups { Group, finest_split }
+import ../rules/shift { Outcome, Round }
+import ./matrix { Matrix }
+
+pub view Report(round: Round, outcome: Outcome) {
+  live table = outcome.table
+  live groups = finest_split(@table)
+
+  <div class="station report">
+    <div class="words">
+      <p class="eyebrow">"{round.title} · Results"</p>
+      <h2 tabindex="-1" autofocus>{headline(@groups.size, @table.size)}</h2>
+      <p class="tally">"You named {@table.right()} of {@table.total()} slices exactly."</p>
+      <ul class="groups" aria-label="The groups that you kept apart">
+        for group in @groups key group.first {
+          <li>
+            <strong>{group.label()}</strong> <small>
+              "{group.hits(@table)} of {group.slices(@table)}"
+            </small>
+          </li>
+        }
+      </ul>
+      <p class="muted">
+        "Neighbors that you mixed up are boxed together, until at least three calls in four land inside each box."
+      </p>
+    </div>
+    <div class="stage sheet"><Matrix table={@table} groups={@groups}/></div>
+    <div class="actions">
+      if counter.stage.next() is some(next) {
+        <button class="primary" on.click={counter.go_to(next)}>"Next: {next.label}"</button>
+      }
+      <button on.click={counter.study_again()}>"Try again"</button>
+    </div>
+  </div>
+}
+
+fn headline(kept: Size, settings: Size) -> Text {
+  if kept == 1 { return "They all ran together" }
+  if kept == settings { "You kept all {kept} apart" } else { "You kept {kept} of {settings} apart" }
+}

@@ -1,0 +1,70 @@
+import test_tabs { BrowserTab, css, open_tab, wait }
+import ../apprentice { five_dial, play_block, start_block, table_rows, three_dial }
+
+with test_tabs
+
+fn after_three(rows: [Str]) -> BrowserTab {
+  tab = open_tab("/")
+  tab.click("3 settings")
+  play_block(tab, three_dial, rows)
+  tab
+}
+
+test "the table has each answer in its cell, and a box round each group" {
+  tab = open_tab("/")
+  tab.click("5 settings")
+  play_block(tab, five_dial, ["1111", "2221", "3442", "3344", "5554"])
+  expect table_rows(tab) == ["4....", "13...", ".112.", "..22.", "...13"]
+  expect tab.is_visible("You kept 4 of 5 apart")
+  expect tab.is_visible("You named 13 of 20 slices exactly.")
+  expect tab.texts(css(".groups strong")) == ["1", "2", "3–4", "5"]
+  expect tab.texts(css(".groups small")) == ["4 of 4", "3 of 4", "7 of 8", "3 of 4"]
+
+  // A row's first child is its heading.
+  expect tab.count(css(".box")) == 4
+  box = tab.attribute(css("tbody tr:nth-child(3) td:nth-child(4) .box"), "style") else ""
+  expect box.contains("width: 200%") and box.contains("height: 200%")
+  expect tab.texts(css(".diagonal")) == ["4", "3", "1", "2", "3"]
+
+  tab.hover(css("tbody tr:nth-child(3) td:nth-child(5) .count"))
+  wait(1s)
+  expect tab.is_visible("You called setting 3 “4” 2 times")
+}
+
+test "a perfect block and a hopeless one each say so" {
+  tab = after_three(["1111", "2222", "3333"])
+  expect tab.is_visible("You kept all 3 apart")
+
+  tab.click("Try again")
+  play_block(tab, three_dial, ["2222", "2222", "2222"])
+  expect tab.is_visible("They all ran together") and table_rows(tab) == [".4.", ".4.", ".4."]
+}
+
+test "a reload keeps finished blocks, and opens the next lesson" {
+  tab = after_three(["1112", "2222", "3333"])
+  tab.reload()
+  expect tab.is_visible("Two more settings")
+  tab.click("3 settings")
+  expect table_rows(tab) == ["31.", ".4.", "..4"]
+  tab.click("Next: 5 settings")
+  expect tab.is_visible("Call 20 slices")
+}
+
+test "a second try that's dropped leaves the first one's results" {
+  tab = after_three(["1112", "2222", "3333"])
+  tab.click("Try again")
+  start_block(tab)
+  tab.press("3")
+  tab.click("Stop")
+  tab.click("Drop the block")
+  tab.click("Last results")
+  expect table_rows(tab) == ["31.", ".4.", "..4"]
+}
+
+test "a block can be played and scored when the browser won't save it" {
+  tab = open_tab("/")
+  tab.set_storage_full(true)
+  tab.click("3 settings")
+  play_block(tab, three_dial, ["1111", "2222", "3333"])
+  expect tab.is_visible("You kept all 3 apart")
+}
