@@ -84,6 +84,12 @@ h2:focus-visible { outline: none }
 
 .sheet { padding: 18px 20px; border-radius: 6px; background: var(--card); box-shadow: 0 1px 2px #3a220a33, 0 10px 24px -10px #3a220a55 }
 
+.locked { display: grid; justify-items: center; gap: 12px; padding: 48px 20px; text-align: center }
+.locked .picture { width: min(280px, 100%) }
+.locked .actions { grid-area: auto }
+
+.finding { padding: 10px 12px; border-radius: 6px; background: light-dark(#f3e6cb, #382f27) }
+
 .groups { display: flex; flex-wrap: wrap; gap: 6px; margin: 2px 0; padding: 0; list-style: none }
 .groups li { display: grid; margin: 0; padding: 4px 9px; border: 2px solid var(--foreground); border-radius: 7px; line-height: 1.25; text-align: center }
 

@@ -5,9 +5,11 @@ import widgets/toasts
 import widgets/tooltips
 import ./commands
 import ./counter { Stage }
+import ./rules/shift { Round }
 import ./run
 import ./screens/calling { Calling }
 import ./screens/lesson { Lesson }
+import ./screens/locked { Locked }
 import ./screens/report { Report }
 
 view Page() {
@@ -57,14 +59,17 @@ view Tickets() {
 view Screen() {
   if run.current is some(playing) {
     <Calling playing={playing}/>
-    return
+  } else if counter.round is some(round) {
+    <RoundScreen round={round}/>
   }
+}
 
-  (some(round), some(dial)) = (counter.round, counter.dial) else return
-
+view RoundScreen(round: Round) {
   if counter.outcome is some(outcome) {
     <Report round={round} outcome={outcome}/>
-  } else {
+  } else if counter.dial is some(dial) {
     <Lesson round={round} dial={dial}/>
+  } else {
+    <Locked/>
   }
 }

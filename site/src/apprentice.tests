@@ -1,5 +1,5 @@
 // Helpers for page tests. They know only what's drawn, as a person would.
-import test_tabs { BrowserTab, css, wait }
+import test_tabs { BrowserTab, css, open_tab, wait }
 
 // A slice as it's measured from the drawing. Its thickness is in tenths of a millimeter.
 pub data Seen { thickness: Int, length: Int, across: Int, stripes: Int }
@@ -65,4 +65,18 @@ pub const five_dial = [16, 28, 40, 52, 64]
 pub fn table_rows(tab: BrowserTab) -> List<Text> {
   cells = tab.texts(css(".matrix tbody td")).map(cell => if cell.is_empty() { "." } else { cell })
   cells.chunks(tab.count(css(".matrix tbody tr"))).map(row => row.join(""))
+}
+
+// She gets 16 of 36 right, and keeps apart 1, 2, 3–4, 5–6 and 7–9.
+pub const blurred_nine: List<Text> = [
+  "1111", "2222", "3444", "3334", "5666", "5566", "7899", "7799", "7899",
+]
+
+pub const blurred_dial = [16, 22, 31, 43, 58]
+
+pub fn after_nine(rows: [Str]) -> BrowserTab {
+  tab = open_tab("/")
+  tab.click("9 settings")
+  play_block(tab, nine_dial, rows)
+  tab
 }

@@ -11,6 +11,7 @@ pub table Stage | label: Str   | round: Round? {
   five          | "5 settings" | :five
   seven         | "7 settings" | :seven
   nine          | "9 settings" | :nine
+  own           | "Your dial"  | :own
 }
 
 pub fn Stage.next(self) -> Stage? { Stage.all.get(Int(self) + 1) }
@@ -40,7 +41,7 @@ pub fn new_seed() -> Int { Random.below(1 << 48) }
 fn first_unplayed() -> Stage {
   Stage.all.first_where(
     stage => stage.round is some(round) and progress.shift.outcome(round) is none
-  ) else :nine
+  ) else :own
 }
 
 pub fn go_to(stage: Stage) {

@@ -47,3 +47,10 @@ pub fn Confusions.times_cut(self, cut: Setting) -> Size {
 pub fn Confusions.right(self) -> Size { @answers.count(answer => answer.is_right()) }
 
 pub fn Confusions.total(self) -> Size { @answers.size }
+
+// This is rounded to the nearest whole number.
+pub fn Confusions.percent_right(self) -> Int {
+  require @total() > 0
+
+  (200 * @right() + @total()) / (2 * @total())
+}

@@ -9,13 +9,14 @@ import ../rules/dial { Dial, millimeters }
 import ../rules/shift { Round }
 import ../run
 import ./keypad { Keypad }
+import ./own_dial { HowItWasMade }
 
 pub view Lesson(round: Round, dial: Dial) {
   <div class="station">
     <div class="words">
       <p class="eyebrow">"Lesson"</p>
       <h2>{heading(round)}</h2>
-      <p>{advice(round)}</p>
+      <Advice round={round}/>
     </div>
     <div class="stage">
       if counter.sample is some(sample) {
@@ -63,11 +64,26 @@ table heading(round: Round) -> Str {
   :stripes or :length or :position => "Add a second cue"
 }
 
-table advice(round: Round) -> Str {
-  :three                           => "Learn each number by its thickness. Then the slices will come one at a time, and you'll call the setting that cut them."
-  :five                            => "The thinnest and the thickest are the same as before, but the steps are finer and the numbers have moved."
-  :seven                           => "Side by side, these are still plainly different. Try to fix each one in your mind on its own."
-  :nine                            => "This is the dial that the shop really uses. Your mistakes here will decide how your own dial is spaced."
-  :own                             => "The settings that you mixed up have been merged. See whether you can hold the ones that are left."
-  :stripes or :length or :position => "Here are all nine again, with something else to go on. Neighbors never share it."
+view Advice(round: Round) {
+  match round {
+    :three => <p>
+      "Learn each number by its thickness. Then the slices will come one at a time, and you'll "
+      "call the setting that cut them."
+    </p>
+    :five => <p>
+      "The thinnest and the thickest are the same as before, but the steps are finer and the "
+      "numbers have moved."
+    </p>
+    :seven => <p>
+      "Side by side, these are still plainly different. Try to fix each one in your mind on its own."
+    </p>
+    :nine => <p>
+      "This is the dial that the shop really uses. Your mistakes here will decide how your own "
+      "dial is spaced."
+    </p>
+    :own => <HowItWasMade/>
+    :stripes | :length | :position => <p>
+      "Here are all nine again, with something else to go on. Neighbors never share it."
+    </p>
+  }
 }

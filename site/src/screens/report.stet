@@ -3,6 +3,7 @@ import ../counter
 import ../rules/groups { Group, finest_split }
 import ../rules/shift { Outcome, Round }
 import ./matrix { Matrix }
+import ./own_dial { AgainstFullDial }
 
 pub view Report(round: Round, outcome: Outcome) {
   live table = outcome.table
@@ -13,6 +14,7 @@ pub view Report(round: Round, outcome: Outcome) {
       <p class="eyebrow">"{round.title} · Results"</p>
       <h2 tabindex="-1" autofocus>{headline(@groups.size, @table.size)}</h2>
       <p class="tally">"You named {@table.right()} of {@table.total()} slices exactly."</p>
+      if round == :own { <AgainstFullDial table={@table}/> }
       <ul class="groups" aria-label="The groups that you kept apart">
         for group in @groups key group.first {
           <li>

@@ -1,0 +1,15 @@
+// Stands in for a round that needs the full dial's table.
+import ../counter
+import ../drawings/slicer { Slicer }
+import ../rules/dial { Dial, most_settings }
+
+pub view Locked() {
+  <div class="sheet locked">
+    <div class="picture"><Slicer dial={Dial.house(most_settings)} setting={none}/></div>
+    <h2>"The full dial comes first"</h2>
+    <p>"This round is built on how you do with all nine settings, and nothing else to go on."</p>
+    <div class="actions">
+      <button class="primary" on.click={counter.go_to(:nine)}>"Learn the nine"</button>
+    </div>
+  </div>
+}

@@ -1,0 +1,29 @@
+// What the lesson and the results say about her own dial.
+import ../drawings/merging { Merging }
+import ../progress
+import ../rules/confusions { Confusions }
+import ../rules/proposal { Basis }
+
+pub view HowItWasMade() {
+  (some(full), some(proposal)) =
+    (progress.shift.outcome(:nine), progress.shift.proposal()) else return
+
+  <p>{explanation(proposal.basis)}</p>
+  <Merging house={full.dial} proposal={proposal}/>
+}
+
+table explanation(basis: Basis) -> Str {
+  :as_measured     => "The neighbors that you mixed up are now one setting each. Can you hold what's left?"
+  :nothing_kept    => "All nine ran together, so start again with just a thin half and a thick half."
+  :everything_kept => "You kept all nine apart, so you hardly need this. Only your closest pair has been merged."
+}
+
+pub view AgainstFullDial(table: Confusions) {
+  full = progress.shift.outcome(:nine) else return
+
+  <p class="finding">
+    "That's "
+    <strong>"{table.percent_right()}%"</strong>
+    " on your dial, against {full.table.percent_right()}% on the shop's nine."
+  </p>
+}

@@ -1,0 +1,79 @@
+import test_tabs { BrowserTab, css, open_tab, role, wait }
+import ../apprentice {
+  after_nine, blurred_dial, blurred_nine, nine_dial, numbers_in, play_block, slices_on_paper,
+  start_block,
+}
+
+with test_tabs
+
+const all_right: List<Text> = [
+  "1111", "2222", "3333", "4444", "5555", "6666", "7777", "8888", "9999",
+]
+
+fn thicknesses(tab: BrowserTab) -> List<Int> { slices_on_paper(tab).map(slice => slice.thickness) }
+
+test "her own dial waits for the full one" {
+  tab = open_tab("/")
+  tab.click("Your dial")
+  tab.press("1")
+  expect tab.is_visible("The full dial comes first") and slices_on_paper(tab).is_empty()
+  tab.click("Learn the nine")
+  expect tab.is_visible("Call 36 slices")
+}
+
+test "the dial that's proposed is the boxes of her table, and she's tested on it" {
+  tab = after_nine(blurred_nine)
+  expect tab.texts(css(".groups strong")) == ["1", "2", "3–4", "5–6", "7–9"]
+  tab.click("Next: Your dial")
+  expect thicknesses(tab) == blurred_dial
+  expect tab.name_of(css(".merging"))
+    .ends_with("Old 5–6 becomes 4, at 4.3 mm. Old 7–9 becomes 5, at 5.8 mm.")
+
+  play_block(tab, blurred_dial, ["1111", "2222", "3333", "4445", "5554"])
+  expect tab.is_visible("You kept all 5 apart")
+  expect tab.is_visible("That's 90% on your dial, against 44% on the shop's nine.")
+}
+
+test "each funnel spans its old settings, and ends at its new one" {
+  tab = after_nine(blurred_nine)
+  tab.click("Your dial")
+
+  // The old settings are 36 apart, from 21. The last group is 7 to 9, whose middle is 8.
+  outline = numbers_in(tab.attribute(css(".funnel:nth-of-type(5)"), "d") else "")
+  expect outline[0] == 237.0 - 15.0 and outline.max() == 309.0 + 15.0
+  expect tab.attribute(css(".new:nth-of-type(5)"), "cx") == "273"
+  expect tab.attribute(css(".old-number", text: "8"), "x") == "273"
+}
+
+test "a perfect table and a hopeless one each get a smaller dial, and the reason" {
+  tab = after_nine(all_right)
+  tab.click("Your dial")
+  expect thicknesses(tab) == [16, 22, 28, 34, 40, 46, 52, 61]
+  expect tab.has_text(css(".words"), "You kept all nine apart")
+
+  tab.click("9 settings")
+  tab.click("Try again")
+  play_block(tab, nine_dial, List.filled(9, "5555"))
+  tab.click("Your dial")
+  expect thicknesses(tab) == [28, 55] and tab.has_text(css(".words"), "All nine ran together")
+}
+
+test "a block isn't scored if another tab changes her dial in the middle of it" {
+  set_time_limit(2m)
+  first = after_nine(blurred_nine)
+  first.click("Your dial")
+  start_block(first)
+
+  second = open_tab("/")
+  second.click("9 settings")
+  second.click("Try again")
+  play_block(second, nine_dial, all_right)
+
+  for _ in 0..20 {
+    first.press("1")
+    wait(2s)
+  }
+
+  expect first.has_text(css(".toast"), "That block wasn't scored")
+  expect first.is_visible("Call 32 slices") and first.count(css(".matrix")) == 0
+}
