@@ -97,6 +97,8 @@ h2:focus-visible { outline: none }
 
 .key {
   flex: 1 1 0;
+  flex-direction: column;
+  gap: 2px;
   min-width: 0;
   height: 60px;
   padding: 0;
@@ -105,6 +107,7 @@ h2:focus-visible { outline: none }
   box-shadow: 0 3px 0 light-dark(#cdbb9c, #0d0a08);
   font-size: 1.5rem;
   font-weight: 700;
+  line-height: 1.1;
   touch-action: manipulation;
 }
 

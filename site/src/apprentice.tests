@@ -67,6 +67,10 @@ pub fn table_rows(tab: BrowserTab) -> List<Text> {
   cells.chunks(tab.count(css(".matrix tbody tr"))).map(row => row.join(""))
 }
 
+pub const all_right: List<Text> = [
+  "1111", "2222", "3333", "4444", "5555", "6666", "7777", "8888", "9999",
+]
+
 // She gets 16 of 36 right, and keeps apart 1, 2, 3–4, 5–6 and 7–9.
 pub const blurred_nine: List<Text> = [
   "1111", "2222", "3444", "3334", "5666", "5566", "7899", "7799", "7899",

@@ -12,6 +12,7 @@ pub table Stage | label: Str   | round: Round? {
   seven         | "7 settings" | :seven
   nine          | "9 settings" | :nine
   own           | "Your dial"  | :own
+  cue           | "Second cue" | :stripes
 }
 
 pub fn Stage.next(self) -> Stage? { Stage.all.get(Int(self) + 1) }
@@ -20,10 +21,11 @@ pub fn Stage.next(self) -> Stage? { Stage.all.get(Int(self) + 1) }
 pub data Sample { dial: Dial, setting: Setting, slice: Slice, seed: Int }
 
 pub var stage = first_unplayed()
+var cue_round = Round.stripes
 var is_studying_again = false
 var last_sample: Sample? = none
 
-pub live round: Round? = @stage.round
+pub live round: Round? = if @stage == :cue { @cue_round } else { @stage.round }
 pub live dial: Dial? = if @round is some(round) { progress.shift.dial_for(round) } else { none }
 
 // A round that she has played opens on its results, and any other on its lesson.
@@ -41,13 +43,18 @@ pub fn new_seed() -> Int { Random.below(1 << 48) }
 fn first_unplayed() -> Stage {
   Stage.all.first_where(
     stage => stage.round is some(round) and progress.shift.outcome(round) is none
-  ) else :own
+  ) else :cue
 }
 
 pub fn go_to(stage: Stage) {
   @stage = stage
   @is_studying_again = false
   @last_sample = none
+}
+
+pub fn choose_cue(chosen: Round) {
+  @cue_round = chosen
+  go_to(:cue)
 }
 
 pub fn study_again() { @is_studying_again = true }

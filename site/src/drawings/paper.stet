@@ -48,5 +48,9 @@ pub view Lineup(dial: Dial, cue: Cue?) {
 fn look_in_lineup(dial: Dial, cue: Cue?, setting: Setting) -> Look {
   across = lineup_width * (2 * setting - 1) / (2 * dial.size()) - lineup_width / 2
   plain = Look { across, down: -18, length: 310, stripes: 2, ripple: 40 }
-  plain.with_cue(cue, setting)
+  cued = plain.with_cue(cue, setting)
+  if cue != :position { return cued }
+
+  // Three settings share each place, so they're spread out around it.
+  Look { ..cued, across: cued.across + 66 * ((setting - 1) / 3 - 1) }
 }

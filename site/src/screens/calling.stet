@@ -5,6 +5,7 @@ import ../drawings/rasher { Rasher }
 import ../drawings/slicer { Slicer }
 import ../rules/confusions { Answer }
 import ../run { Run }
+import ./cues { Announcement }
 import ./keypad { Keypad }
 
 pub view Calling(playing: Run) {
@@ -21,6 +22,7 @@ pub view Calling(playing: Run) {
       </div>
       <p class="tally">"Slice {@slice_number} of {@block.size()} · {@block.table.right()} right"</p>
       <Marks marks={@block.table.answers.map(answer => answer.is_right())} total={@block.size()}/>
+      <Announcement cue={@block.cue}/>
     </div>
     <div class="stage">
       <Paper description="One slice to name">
@@ -32,7 +34,13 @@ pub view Calling(playing: Run) {
         }
       </Paper>
       <p class="caption" role="status"><Prompt phase={playing.phase}/></p>
-      <Keypad dial={@block.dial} verb="Call" marked={@marked} on.press={run.call(value)}/>
+      <Keypad
+        dial={@block.dial}
+        cue={@block.cue}
+        verb="Call"
+        marked={@marked}
+        on.press={run.call(value)}
+      />
     </div>
     <div class="machine">
       <Slicer dial={@block.dial} setting={@marked?.cut} is_cutting={playing.phase == :cutting}/>

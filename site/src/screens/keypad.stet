@@ -1,11 +1,14 @@
 // A key for each setting, in one row from thin to thick.
 import ../rules/confusions { Answer }
 import ../rules/dial { Dial, Setting }
+import ../rules/look { Cue, level_of }
+import ./cues { CueGlyph }
 
 // `lit` is the setting of a lesson's sample, and `marked` is the answer that's being marked. The
 // keys are never disabled between slices, since the one that has the focus would lose it.
 pub view Keypad(
   dial: Dial,
+  cue: Cue?,
   verb: Str,
   lit: Setting? = none,
   marked: Answer? = none,
@@ -22,6 +25,7 @@ pub view Keypad(
         on.click={on.press(setting)}
       >
         "{setting}"
+        if cue is some(shown) { <CueGlyph cue={shown} level={level_of(setting)}/> }
       </button>
     }
   </div>

@@ -8,15 +8,18 @@ import ../rules/block { repeats }
 import ../rules/dial { Dial, millimeters }
 import ../rules/shift { Round }
 import ../run
+import ./cues { Announcement, CuePicker }
 import ./keypad { Keypad }
 import ./own_dial { HowItWasMade }
 
 pub view Lesson(round: Round, dial: Dial) {
   <div class="station">
     <div class="words">
+      if round.cue is not none { <CuePicker chosen={round}/> }
       <p class="eyebrow">"Lesson"</p>
       <h2>{heading(round)}</h2>
       <Advice round={round}/>
+      <Announcement cue={round.cue}/>
     </div>
     <div class="stage">
       if counter.sample is some(sample) {
@@ -40,6 +43,7 @@ pub view Lesson(round: Round, dial: Dial) {
       }
       <Keypad
         dial={dial}
+        cue={round.cue}
         verb="Cut"
         lit={counter.sample?.setting}
         on.press={counter.cut_sample(value)}
@@ -83,7 +87,7 @@ view Advice(round: Round) {
     </p>
     :own => <HowItWasMade/>
     :stripes | :length | :position => <p>
-      "Here are all nine again, with something else to go on. Neighbors never share it."
+      "Here are all nine again, with one more thing to go on. Does it help?"
     </p>
   }
 }

@@ -13,7 +13,7 @@ pub view HowItWasMade() {
 }
 
 table explanation(basis: Basis) -> Str {
-  :as_measured     => "The neighbors that you mixed up are now one setting each. Can you hold what's left?"
+  :as_measured     => "Each box in your table for the full dial is now one setting. Can you hold these?"
   :nothing_kept    => "All nine ran together, so start again with just a thin half and a thick half."
   :everything_kept => "You kept all nine apart, so you hardly need this. Only your closest pair has been merged."
 }

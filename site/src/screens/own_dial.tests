@@ -1,14 +1,10 @@
 import test_tabs { BrowserTab, css, open_tab, role, wait }
 import ../apprentice {
-  after_nine, blurred_dial, blurred_nine, nine_dial, numbers_in, play_block, slices_on_paper,
-  start_block,
+  after_nine, all_right, blurred_dial, blurred_nine, nine_dial, numbers_in, play_block,
+  slices_on_paper, start_block,
 }
 
 with test_tabs
-
-const all_right: List<Text> = [
-  "1111", "2222", "3333", "4444", "5555", "6666", "7777", "8888", "9999",
-]
 
 fn thicknesses(tab: BrowserTab) -> List<Int> { slices_on_paper(tab).map(slice => slice.thickness) }
 

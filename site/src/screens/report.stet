@@ -2,6 +2,7 @@
 import ../counter
 import ../rules/groups { Group, finest_split }
 import ../rules/shift { Outcome, Round }
+import ./cues { CuePicker, DidItHelp }
 import ./matrix { Matrix }
 import ./own_dial { AgainstFullDial }
 
@@ -11,10 +12,12 @@ pub view Report(round: Round, outcome: Outcome) {
 
   <div class="station report">
     <div class="words">
+      if round.cue is not none { <CuePicker chosen={round}/> }
       <p class="eyebrow">"{round.title} · Results"</p>
       <h2 tabindex="-1" autofocus>{headline(@groups.size, @table.size)}</h2>
       <p class="tally">"You named {@table.right()} of {@table.total()} slices exactly."</p>
       if round == :own { <AgainstFullDial table={@table}/> }
+      if round.cue is not none { <DidItHelp right={@table.right()}/> }
       <ul class="groups" aria-label="The groups that you kept apart">
         for group in @groups key group.first {
           <li>
@@ -25,7 +28,8 @@ pub view Report(round: Round, outcome: Outcome) {
         }
       </ul>
       <p class="muted">
-        "Neighbors that you mixed up are boxed together, until at least three calls in four land inside each box."
+        "A setting stands alone if three calls in four were right. A weaker one is boxed with its "
+        "neighbors, until three calls in four land in the box."
       </p>
     </div>
     <div class="stage sheet"><Matrix table={@table} groups={@groups}/></div>

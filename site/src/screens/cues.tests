@@ -1,0 +1,98 @@
+import test_tabs { BrowserTab, css, open_tab }
+import ../apprentice {
+  Seen, after_nine, all_right, blurred_nine, nine_dial, play_block, slices_on_paper, start_block,
+}
+
+with test_tabs
+
+fn at_cue(name: Str) -> BrowserTab {
+  tab = after_nine(blurred_nine)
+  tab.click("Second cue")
+  tab.click(name)
+  tab
+}
+
+// The values that a feature took at each setting, from thin to thick.
+fn values_by_setting(seen: [Seen], feature: fn(Seen) -> Int) -> List<List<Int>> {
+  nine_dial.map(thickness => seen.filter(slice => slice.thickness == thickness).map(feature))
+}
+
+fn is_tied_to_setting(seen: [Seen], feature: fn(Seen) -> Int) -> Bool {
+  values_by_setting(seen, feature).all(values => values.min() == values.max())
+}
+
+test "the feature that's announced follows the setting, and the others don't" {
+  set_time_limit(2m)
+  name = each("Stripes", "Length", "Position")
+  tab = at_cue(name)
+  expect tab.has_text(css(".announcement strong"), name)
+
+  seen = play_block(tab, nine_dial, all_right)
+  expect is_tied_to_setting(seen, slice => slice.stripes) == (name == "Stripes")
+  expect is_tied_to_setting(seen, slice => slice.length) == (name == "Length")
+  expect is_tied_to_setting(seen, slice => slice.across) == (name == "Position")
+
+  (levels, expected) = match name {
+    "Stripes" => (values_by_setting(seen, slice => slice.stripes), [1, 2, 3])
+    "Length" => (values_by_setting(seen, slice => slice.length), [130, 230, 330])
+    else => (values_by_setting(seen, slice => slice.across), [-240, 0, 240])
+  }
+
+  expect levels.map(values => values[0]) == List.filled_by(9, i => expected[i % 3])
+}
+
+test "a cue is announced all through its block, and is gone from the next plain one" {
+  tab = at_cue("Length")
+  start_block(tab)
+  expect tab.has_text(css(".announcement"), "Length is a cue.")
+    and tab.count(css(".key .glyph")) == 9
+
+  tab.click("Stop")
+  tab.click("9 settings")
+  tab.click("Try again")
+  expect tab.is_visible("Length, position and stripes are left to chance.")
+  expect tab.count(css(".glyph")) == 0
+  seen = play_block(tab, nine_dial, all_right)
+  expect not is_tied_to_setting(seen, slice => slice.length)
+  expect not is_tied_to_setting(seen, slice => slice.across)
+}
+
+test "the lesson shows the cue in its lineup, its samples and its keys" {
+  tab = at_cue("Stripes")
+  expect slices_on_paper(tab).map(slice => slice.stripes) == [1, 2, 3, 1, 2, 3, 1, 2, 3]
+  expect tab.count(css(".key:nth-child(6) rect")) == 3
+    and tab.count(css(".key:nth-child(7) rect")) == 1
+
+  tab.click("Position")
+  expect slices_on_paper(tab).sorted_by(slice => slice.across).map(slice => slice.thickness)
+    == [16, 34, 52, 22, 40, 58, 28, 46, 64]
+  tab.click("Cut 7")
+  expect slices_on_paper(tab).map(slice => slice.across) == [-240]
+}
+
+test "each cue gets its own verdict, against the full dial without one" {
+  set_time_limit(2m)
+  tab = at_cue("Stripes")
+  play_block(tab, nine_dial, all_right)
+  expect tab.has_text(css(".verdict"), "The cue helped")
+    and tab.texts(css(".bar strong")) == ["16", "36"]
+  expect (tab.attribute(css(".bar:nth-of-type(1) .track span"), "style") else "").contains("44%")
+
+  tab.click("Length")
+  play_block(tab, nine_dial, blurred_nine)
+  expect tab.has_text(css(".verdict"), "too close to call")
+
+  tab.click("Position")
+  play_block(tab, nine_dial, List.filled(9, "1111"))
+  expect tab.has_text(css(".verdict"), "You did worse")
+    and tab.texts(css(".bar strong")) == ["16", "4"]
+
+  tab.click("Stripes")
+  expect tab.texts(css(".bar strong")) == ["16", "36"]
+}
+
+test "the cues wait for the full dial" {
+  tab = open_tab("/")
+  tab.click("Second cue")
+  expect tab.is_visible("The full dial comes first")
+}
