@@ -94,6 +94,7 @@ h2:focus-visible { outline: none }
 .groups li { display: grid; margin: 0; padding: 4px 9px; border: 2px solid var(--foreground); border-radius: 7px; line-height: 1.25; text-align: center }
 
 .keypad { display: flex; gap: 8px; padding: 0 calc(2.5% + 4px) }
+.keypad.two { justify-self: center; width: min(100%, 300px) }
 
 .key {
   flex: 1 1 0;

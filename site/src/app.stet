@@ -8,6 +8,7 @@ import ./counter { Stage }
 import ./rules/shift { Round }
 import ./run
 import ./screens/calling { Calling }
+import ./screens/comparing { Comparing }
 import ./screens/lesson { Lesson }
 import ./screens/locked { Locked }
 import ./screens/report { Report }
@@ -61,6 +62,8 @@ view Screen() {
     <Calling playing={playing}/>
   } else if counter.round is some(round) {
     <RoundScreen round={round}/>
+  } else {
+    <Comparing/>
   }
 }
 

@@ -84,3 +84,16 @@ pub fn after_nine(rows: [Str]) -> BrowserTab {
   play_block(tab, nine_dial, rows)
   tab
 }
+
+pub fn thicker_letter(tab: BrowserTab) -> Text {
+  [left, right] = slices_on_paper(tab) else panic("there should be two slices")
+  if left.thickness > right.thickness { "A" } else { "B" }
+}
+
+pub fn play_warm_up(tab: BrowserTab, mistakes: Int = 0) {
+  for turn in 0..8 {
+    is_wrong = turn < mistakes
+    tab.press(if (thicker_letter(tab) == "A") != is_wrong { "a" } else { "b" })
+    wait(2s)
+  }
+}

@@ -2,15 +2,23 @@
 import widgets/shortcuts { Command }
 import ./counter
 import ./rules/dial { Dial, Setting }
+import ./rules/pairs { Side }
 import ./run
+import ./warm_up
 
-pub type Action = cut(Setting) | call(Setting) | stop
+pub type Action = choose(Side) | cut(Setting) | call(Setting) | stop
 
 pub live available: List<Command<Action>> = if run.current is some(playing) {
   digits(playing.block.dial, "Call", setting => :call(setting))
     + [Command { id: Action.stop, label: "Stop the block", keys: "escape" }]
 } else if counter.outcome is none and counter.dial is some(dial) {
   digits(dial, "Cut", setting => :cut(setting))
+} else if counter.stage == :warm_up {
+  Side.all.map(side => Command {
+    id: Action.choose(side),
+    label: "{side.letter} is thicker",
+    keys: side.letter.lower_ascii(),
+  })
 } else {
   []
 }
@@ -25,6 +33,7 @@ fn digits(dial: Dial, verb: Str, action_for: fn(Setting) -> Action) -> List<Comm
 
 pub fn perform(action: Action) {
   match action {
+    :choose(side) => warm_up.choose(side)
     :cut(setting) => counter.cut_sample(setting)
     :call(setting) => run.call(setting)
     :stop => run.stop()

@@ -3,10 +3,11 @@ import ./progress
 import ./rules/block { Slice }
 import ./rules/dial { Dial, Setting }
 import ./rules/look { Look }
-import ./rules/shift { Outcome, Round }
+import ./rules/shift { Outcome, Round, Shift }
 
 // The stages are the tickets along the top of the page.
 pub table Stage | label: Str   | round: Round? {
+  warm_up       | "Warm-up"    | none
   three         | "3 settings" | :three
   five          | "5 settings" | :five
   seven         | "7 settings" | :seven
@@ -41,6 +42,7 @@ pub live sample: Sample? = if @last_sample?.dial == @dial { @last_sample } else 
 pub fn new_seed() -> Int { Random.below(1 << 48) }
 
 fn first_unplayed() -> Stage {
+  if progress.shift == Shift() { return :warm_up }
   Stage.all.first_where(
     stage => stage.round is some(round) and progress.shift.outcome(round) is none
   ) else :cue

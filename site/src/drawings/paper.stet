@@ -36,12 +36,14 @@ pub view Sticker(slice: Slice, setting: Setting, is_right: Bool? = none) {
   </g>
 }
 
+pub view Label(across: Int, text: Str) { <text class="numeral" x={across} y="186">{text}</text> }
+
 // Every setting of a dial side by side, each over its number.
 pub view Lineup(dial: Dial, cue: Cue?) {
   for setting in 1..=dial.size() {
     look = look_in_lineup(dial, cue, setting)
     <Rasher slice={Slice { thickness: dial.thickness(setting), look }}/>
-    <text class="numeral" x={look.across} y="186">"{setting}"</text>
+    <Label across={look.across} text="{setting}"/>
   }
 }
 

@@ -6,11 +6,11 @@ import ../rules/look { Look }
 const units_per_tenth = 0.9
 const segments = 48
 
-pub view Rasher(slice: Slice) {
+pub view Rasher(slice: Slice, ...g) {
   live look = slice.look
   live outline = band(slice, _ => (0.0, 1.0))
 
-  <g class="rasher" transform="translate({@look.across} {@look.down})">
+  <g class="rasher" transform="translate({@look.across} {@look.down})" ...>
     <polygon class="shadow" points={@outline} transform="translate(2 4)"/>
     <g filter="url(#grain)">
       <polygon class="meat" points={@outline}/>

@@ -1,10 +1,11 @@
-// A shift is the rounds that she can play, and how the latest block of each one went.
+// A shift is the rounds that she can play, and how the warm-up and each round's latest block went.
 import json { Json }
 import ./block { Block, finished_rows_are_equal, repeats }
 import ./confusions { Confusions }
 import ./dial { Dial, DialSize, most_settings }
 import ./groups { finest_split }
 import ./look { Cue }
+import ./pairs { PairsRight }
 import ./proposal { Proposal, propose }
 
 // `own` is played on the proposed dial. The cues are tried on the full dial, so that the only thing
@@ -43,7 +44,7 @@ pub fn Outcome.of(block: Block) -> Outcome? {
 
 pub fn Outcome.kept_apart(self) -> Size { finest_split(@table).size }
 
-pub type Shift { outcomes: Map<Round, Outcome> }
+pub type Shift { pub pairs_right: PairsRight? = none, outcomes: Map<Round, Outcome> }
   claim if @outcomes.get(:nine) is some(full) { full.dial.size() == most_settings }
 
 pub Shift is Json
