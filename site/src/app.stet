@@ -5,13 +5,18 @@ import widgets/toasts
 import widgets/tooltips
 import ./commands
 import ./counter { Stage }
+import ./progress
 import ./rules/shift { Round }
 import ./run
 import ./screens/calling { Calling }
 import ./screens/comparing { Comparing }
 import ./screens/lesson { Lesson }
 import ./screens/locked { Locked }
+import ./screens/receipt { Receipt }
 import ./screens/report { Report }
+
+// Her results are never erased unless she has said yes.
+claim before progress.erase() { dialog.confirm returned true }
 
 view Page() {
   var listener = shortcuts.Listener()
@@ -62,8 +67,10 @@ view Screen() {
     <Calling playing={playing}/>
   } else if counter.round is some(round) {
     <RoundScreen round={round}/>
-  } else {
+  } else if counter.stage == :warm_up {
     <Comparing/>
+  } else {
+    <Receipt/>
   }
 }
 

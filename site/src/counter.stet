@@ -14,6 +14,7 @@ pub table Stage | label: Str   | round: Round? {
   nine          | "9 settings" | :nine
   own           | "Your dial"  | :own
   cue           | "Second cue" | :stripes
+  receipt       | "Receipt"    | none
 }
 
 pub fn Stage.next(self) -> Stage? { Stage.all.get(Int(self) + 1) }
@@ -45,7 +46,7 @@ fn first_unplayed() -> Stage {
   if progress.shift == Shift() { return :warm_up }
   Stage.all.first_where(
     stage => stage.round is some(round) and progress.shift.outcome(round) is none
-  ) else :cue
+  ) else :receipt
 }
 
 pub fn go_to(stage: Stage) {

@@ -13,3 +13,5 @@ pub fn record_warm_up(right: PairsRight) { @saved_shift.change(it => it.pairs_ri
 pub fn record(round: Round, block: Block) -> Bool {
   @saved_shift.change(it => it.record(round, block))
 }
+
+pub fn erase() { @saved_shift.set(Shift()) }

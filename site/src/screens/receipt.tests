@@ -1,0 +1,81 @@
+import test_tabs { BrowserTab, css, open_tab }
+import ../apprentice {
+  after_nine, all_right, blurred_dial, blurred_nine, nine_dial, play_block, play_warm_up,
+  three_dial,
+}
+
+with test_tabs
+
+fn after_a_shift() -> BrowserTab {
+  tab = open_tab("/")
+  play_warm_up(tab, mistakes: 1)
+  tab.click("Next: 3 settings")
+  play_block(tab, three_dial, ["1111", "2222", "3332"])
+  tab.click("9 settings")
+  play_block(tab, nine_dial, blurred_nine)
+  tab.click("Next: Your dial")
+  play_block(tab, blurred_dial, ["1111", "2222", "3333", "4455", "5554"])
+  tab.click("Next: Second cue")
+  play_block(tab, nine_dial, all_right)
+  tab.click("Next: Receipt")
+  tab
+}
+
+test "the table, the stacks and the receipt all show the shift that she played" {
+  set_time_limit(2m)
+  tab = after_a_shift()
+
+  // The nine that she kept apart with stripes aren't thickness alone.
+  expect tab.is_visible("You held 5 thicknesses in your head")
+  expect tab.texts(css(".overview tbody td")).chunks(3).map(row => row.join(" | ")) == [
+    "3 settings | 3 of 3 | 11 of 12 (92%)",
+    "9 settings | 5 of 9 | 16 of 36 (44%)",
+    "Your own dial | 4 of 5 | 17 of 20 (85%)",
+    "9 with stripes | 9 of 9 | 36 of 36 (100%)",
+  ]
+
+  stacks = List.filled_by(4, i => ".stacks figure:nth-child({i + 1})")
+  expect stacks.map(stack => tab.count(css("{stack} .layer"))) == [3, 9, 5, 9]
+  expect stacks.map(stack => tab.count(css("{stack} .kept"))) == [3, 5, 4, 9]
+
+  expect tab.texts(css(".slip dd"))
+    == ["7 of 8", "16 of 36", "5", "1.6 mm", "2.2 mm", "3.1 mm", "4.3 mm", "5.8 mm", "helped"]
+  tab.click("Copy the receipt")
+  expect tab.copied() == """
+    Name That Slice
+
+    Pairs told apart: 7 of 8
+    Named on full dial: 16 of 36
+    Most kept apart: 5
+
+    Your setting 1: 1.6 mm
+    Your setting 2: 2.2 mm
+    Your setting 3: 3.1 mm
+    Your setting 4: 4.3 mm
+    Your setting 5: 5.8 mm
+
+    Adding stripes: helped
+    """
+}
+
+test "before any block, the receipt says what to do" {
+  tab = open_tab("/")
+  tab.click("Receipt")
+  tab.click("Start with three")
+  expect tab.is_visible("Call 12 slices")
+}
+
+test "a new shift asks first, and then erases everything" {
+  tab = after_nine(List.filled(9, "5555"))
+  tab.click("Receipt")
+  tab.click("New shift")
+  tab.click("Cancel")
+  expect tab.is_visible("No two thicknesses stayed apart")
+
+  tab.click("New shift")
+  tab.click("Erase them")
+  expect tab.is_visible("Which one is thicker?")
+  tab.reload()
+  tab.click("Receipt")
+  expect tab.is_visible("Nothing to ring up yet")
+}
