@@ -49,6 +49,7 @@ h1, h2, h3 { font-family: var(--font-heading); letter-spacing: -0.01em }
 
 .tickets [role=tab] {
   flex: 1 0 auto;
+  gap: 5px;
   justify-content: center;
   height: 38px;
   margin: 0;
@@ -60,6 +61,8 @@ h1, h2, h3 { font-family: var(--font-heading); letter-spacing: -0.01em }
 }
 
 .tickets [role=tab][aria-selected=true] { background: var(--enamel); color: var(--cream) }
+.tickets .done { color: light-dark(var(--right), #7fd6a2) }
+.tickets [aria-selected=true] .done { color: inherit }
 .tickets [role=tab]:disabled { background: none; opacity: 0.6 }
 
 /* Every screen with a slice on it uses this grid, so that the paper is always the same size. */
@@ -127,6 +130,8 @@ h2:focus-visible { outline: none }
 @media (max-width: 820px) {
   .station { grid-template: "words" "stage" "actions" / minmax(0, 1fr); gap: 14px }
   .machine { display: none }
+  .tickets { display: grid; grid-template-columns: repeat(4, auto); gap: 4px; padding: 0 2px 4px }
+  .tickets [role=tab] { gap: 2px; height: 34px; padding: 0 2px; font-size: 0.8rem }
   .sheet { padding: 12px 10px 14px 6px }
   .words h2 { font-size: 1.4rem }
   .keypad { gap: 3px; padding: 0 }

@@ -1,3 +1,4 @@
+import icons { Icon }
 import widgets/dialog
 import widgets/shortcuts
 import widgets/tabs
@@ -21,8 +22,9 @@ claim before progress.erase() { dialog.confirm returned true }
 view Page() {
   var listener = shortcuts.Listener()
 
-  // A key that's held down counts once.
+  // A key that's held down counts once. That includes Enter, which would go on clicking a button.
   fn hear(event: KeyEvent) {
+    if event.repeat and event.key == "Enter" { event.prevent_default() }
     if event.repeat { return }
     if @listener.press(event, commands.available) is some(command) { commands.perform(command) }
   }
@@ -58,7 +60,10 @@ view Tickets() {
     disabled={@closed.map(stage => Int(stage))}
     on.select={counter.go_to(value)}
   >
-    view label(stage) { {stage.label} }
+    view label(stage) {
+      if stage.is_done(progress.shift) { <Icon name={icons.check} class="done"/> }
+      {stage.label}
+    }
   </tabs.Tabs>
 }
 

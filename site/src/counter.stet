@@ -19,10 +19,18 @@ pub table Stage | label: Str   | round: Round? {
 
 pub fn Stage.next(self) -> Stage? { Stage.all.get(Int(self) + 1) }
 
+pub fn Stage.is_done(self, shift: Shift) -> Bool {
+  match self {
+    :warm_up => shift.pairs_right is not none
+    :cue => Round.all.any(round => round.cue is not none and shift.outcome(round) is not none)
+    else => @round is some(round) and shift.outcome(round) is not none
+  }
+}
+
 // A slice that's cut on request in a lesson.
 pub data Sample { dial: Dial, setting: Setting, slice: Slice, seed: Int }
 
-pub var stage = first_unplayed()
+pub var stage = where_she_left_off()
 var cue_round = Round.stripes
 var is_studying_again = false
 var last_sample: Sample? = none
@@ -42,11 +50,10 @@ pub live sample: Sample? = if @last_sample?.dial == @dial { @last_sample } else 
 
 pub fn new_seed() -> Int { Random.below(1 << 48) }
 
-fn first_unplayed() -> Stage {
-  if progress.shift == Shift() { return :warm_up }
-  Stage.all.first_where(
-    stage => stage.round is some(round) and progress.shift.outcome(round) is none
-  ) else :receipt
+// A visit picks up after the furthest stage that she has finished.
+fn where_she_left_off() -> Stage {
+  furthest = Stage.all.last_where(stage => stage.is_done(progress.shift)) else return :warm_up
+  furthest.next() else furthest
 }
 
 pub fn go_to(stage: Stage) {
@@ -55,12 +62,24 @@ pub fn go_to(stage: Stage) {
   @last_sample = none
 }
 
+// A button that changes the screen goes with it, so the focus moves to the new screen. A ticket
+// stays, and keeps the focus for the arrow keys.
+pub fn lead_to(stage: Stage) {
+  go_to(stage)
+  focus_heading()
+}
+
+pub fn focus_heading() { Window.focus("heading") }
+
 pub fn choose_cue(chosen: Round) {
   @cue_round = chosen
   go_to(:cue)
 }
 
-pub fn study_again() { @is_studying_again = true }
+pub fn study_again() {
+  @is_studying_again = true
+  focus_heading()
+}
 
 pub fn cut_sample(setting: Setting) {
   if @dial is some(dial) and setting <= dial.size() {

@@ -35,6 +35,7 @@ pub fn start() {
 
   counter.show_lineup()
   @current = Run { round, block: Block.deal(dial, round.cue, new_seed(), new_seed()) }
+  counter.focus_heading()
 }
 
 // A call counts only while a slice is waiting for one, so a second press can't answer the next.
@@ -74,7 +75,7 @@ task keep_pace {
 }
 
 fn move_on() {
-  if @current?.block.is_finished() == true { @current = none }
+  if @current?.block.is_finished() == true { leave() }
   if edit @current is some(run) {
     run.phase = if run.phase == :cutting { :asking } else { :cutting }
   }
@@ -86,7 +87,12 @@ pub action stop() {
   run = @current else return
   has_calls_to_lose = run.block.table.total() > 0 and not run.block.is_finished()
   if has_calls_to_lose and not await confirm_stop() { return }
+  leave()
+}
+
+fn leave() {
   @current = none
+  counter.focus_heading()
 }
 
 fn confirm_stop() -> Bool {

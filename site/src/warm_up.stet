@@ -26,6 +26,7 @@ pub action choose(side: Side) {
 
   await sleep(if is_right { 600ms } else { 1200ms })
   @chosen = none
+  if @pair is none and counter.stage == :warm_up { counter.focus_heading() }
 }
 
 pub fn start_again() {
@@ -33,4 +34,5 @@ pub fn start_again() {
   @dealt = deal_pairs(new_seed())
   @marks = []
   @chosen = none
+  counter.focus_heading()
 }

@@ -17,7 +17,7 @@ pub view Calling(playing: Run) {
     <div class="words">
       <p class="eyebrow">{playing.round.title}</p>
       <div class="row">
-        <h2 tabindex="-1" autofocus>"Name that slice"</h2>
+        <h2 id="heading" tabindex="-1">"Name that slice"</h2>
         <button class="small end" on.click={run.stop()}>"Stop"</button>
       </div>
       <p class="tally">"Slice {@slice_number} of {@block.size()} · {@block.table.right()} right"</p>

@@ -23,7 +23,7 @@ view Question(pair: Pair) {
 
   <div class="words">
     <p class="eyebrow">"Your first day at the deli"</p>
-    <h2>"Telling two slices apart is easy"</h2>
+    <h2 id="heading" tabindex="-1">"Telling two slices apart is easy"</h2>
     <p>
       "Naming one on its own is surprisingly hard. In about ten minutes you'll find out how many "
       "thicknesses of bacon you can really hold, and get a dial that's spaced for your eye."
@@ -34,7 +34,13 @@ view Question(pair: Pair) {
   <div class="stage">
     <Paper description="Two slices, A on the left and B on the right">
       for side in Side.all {
-        <Rasher key={warm_up.turn} slice={pair.on(side)} on.click={warm_up.choose(side)}/>
+        <Rasher
+          key={warm_up.turn}
+          slice={pair.on(side)}
+          role="presentation"
+          cursor="pointer"
+          on.click={warm_up.choose(side)}
+        />
         <Label across={side.across} text={side.letter}/>
       }
     </Paper>
@@ -66,7 +72,7 @@ view Question(pair: Pair) {
 view Summary() {
   <div class="words">
     <p class="eyebrow">"Warm-up · Results"</p>
-    <h2 tabindex="-1" autofocus>
+    <h2 id="heading" tabindex="-1">
       "You told {warm_up.marks.count(mark => mark)} of {pair_count} pairs apart"
     </h2>
     <p>
@@ -79,7 +85,7 @@ view Summary() {
     <p class="caption">"Could you name one of these with the others out of sight?"</p>
   </div>
   <div class="actions">
-    <button class="primary" on.click={counter.go_to(:three)}>"Next: 3 settings"</button>
+    <button class="primary" on.click={counter.lead_to(:three)}>"Next: 3 settings"</button>
     <button on.click={warm_up.start_again()}>"Try again"</button>
   </div>
 }

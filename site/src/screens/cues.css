@@ -3,7 +3,7 @@
 
 .announcement { font-size: 0.9rem }
 
-.glyph { display: block; width: 30px; height: 16px; max-width: 90%; fill: currentColor; opacity: 0.75 }
+.reminder { display: block; width: 30px; height: 16px; max-width: 90%; fill: currentColor; opacity: 0.75 }
 .frame { fill: none; stroke: currentColor }
 
 .verdict { display: grid; gap: 6px }

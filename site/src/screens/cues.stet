@@ -44,8 +44,8 @@ pub view Announcement(cue: Cue?) {
 }
 
 // A reminder on each key, so that the round tests her eye and not her memory for the code.
-pub view CueGlyph(cue: Cue, level: Level) {
-  <svg class="glyph" viewBox="-15 -8 30 16" aria-hidden="true">
+pub view CueReminder(cue: Cue, level: Level) {
+  <svg class="reminder" viewBox="-15 -8 30 16" aria-hidden="true">
     match cue {
       :stripes => for i in 0..level {
         <rect x={7 * i - 7 * (level - 1) / 2 - 2} y="-7" width="4" height="14" rx="2"/>

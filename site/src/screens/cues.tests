@@ -45,13 +45,13 @@ test "a cue is announced all through its block, and is gone from the next plain 
   tab = at_cue("Length")
   start_block(tab)
   expect tab.has_text(css(".announcement"), "Length is a cue.")
-    and tab.count(css(".key .glyph")) == 9
+    and tab.count(css(".key .reminder")) == 9
 
   tab.click("Stop")
   tab.click("9 settings")
   tab.click("Try again")
   expect tab.is_visible("Length, position and stripes are left to chance.")
-  expect tab.count(css(".glyph")) == 0
+  expect tab.count(css(".reminder")) == 0
   seen = play_block(tab, nine_dial, all_right)
   expect not is_tied_to_setting(seen, slice => slice.length)
   expect not is_tied_to_setting(seen, slice => slice.across)

@@ -2,7 +2,7 @@
 import ../rules/confusions { Answer }
 import ../rules/dial { Dial, Setting }
 import ../rules/look { Cue, level_of }
-import ./cues { CueGlyph }
+import ./cues { CueReminder }
 
 // `lit` is the setting of a lesson's sample, and `marked` is the answer that's being marked. The
 // keys are never disabled between slices, since the one that has the focus would lose it.
@@ -25,7 +25,7 @@ pub view Keypad(
         on.click={on.press(setting)}
       >
         "{setting}"
-        if cue is some(shown) { <CueGlyph cue={shown} level={level_of(setting)}/> }
+        if cue is some(shown) { <CueReminder cue={shown} level={level_of(setting)}/> }
       </button>
     }
   </div>

@@ -17,7 +17,7 @@ pub view Lesson(round: Round, dial: Dial) {
     <div class="words">
       if round.cue is not none { <CuePicker chosen={round}/> }
       <p class="eyebrow">"Lesson"</p>
-      <h2>{heading(round)}</h2>
+      <h2 id="heading" tabindex="-1">{heading(round)}</h2>
       <Advice round={round}/>
       <Announcement cue={round.cue}/>
     </div>
@@ -52,7 +52,7 @@ pub view Lesson(round: Round, dial: Dial) {
     <div class="actions">
       <button class="primary" on.click={run.start()}>"Call {repeats * dial.size()} slices"</button>
       if progress.shift.outcome(round) is not none {
-        <button on.click={counter.go_to(counter.stage)}>"Last results"</button>
+        <button on.click={counter.lead_to(counter.stage)}>"Last results"</button>
       }
     </div>
     <div class="machine"><Slicer dial={dial} setting={counter.sample?.setting else 1}/></div>

@@ -6,10 +6,10 @@ import ../rules/dial { Dial, most_settings }
 pub view Locked() {
   <div class="sheet locked">
     <div class="picture"><Slicer dial={Dial.house(most_settings)} setting={none}/></div>
-    <h2>"The full dial comes first"</h2>
+    <h2 id="heading" tabindex="-1">"The full dial comes first"</h2>
     <p>"This round is built on how you do with all nine settings, and nothing else to go on."</p>
     <div class="actions">
-      <button class="primary" on.click={counter.go_to(:nine)}>"Learn the nine"</button>
+      <button class="primary" on.click={counter.lead_to(:nine)}>"Learn the nine"</button>
     </div>
   </div>
 }

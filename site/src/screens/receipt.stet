@@ -16,7 +16,7 @@ pub view Receipt() {
   if most_by_thickness_alone(@played) is some(most) {
     <div class="closing">
       <div class="sheet overview">
-        <h2>{headline(most)}</h2>
+        <h2 id="heading" tabindex="-1">{headline(most)}</h2>
         <p>
           "That's your best with no second cue. In 1956, George Miller noticed that people can name "
           "only about seven steps along a single scale, however many more they can tell apart."
@@ -34,10 +34,10 @@ pub view Receipt() {
     </div>
   } else {
     <div class="sheet locked">
-      <h2>"Nothing to ring up yet"</h2>
+      <h2 id="heading" tabindex="-1">"Nothing to ring up yet"</h2>
       <p>"Finish a block of slices, and your results will add up here."</p>
       <div class="actions">
-        <button class="primary" on.click={counter.go_to(:three)}>"Start with three"</button>
+        <button class="primary" on.click={counter.lead_to(:three)}>"Start with three"</button>
       </div>
     </div>
   }
@@ -109,5 +109,5 @@ action start_over() {
   progress.erase()
   warm_up.start_again()
   counter.choose_cue(:stripes)
-  counter.go_to(:warm_up)
+  counter.lead_to(:warm_up)
 }

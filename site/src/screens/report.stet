@@ -14,7 +14,7 @@ pub view Report(round: Round, outcome: Outcome) {
     <div class="words">
       if round.cue is not none { <CuePicker chosen={round}/> }
       <p class="eyebrow">"{round.title} · Results"</p>
-      <h2 tabindex="-1" autofocus>{headline(@groups.size, @table.size)}</h2>
+      <h2 id="heading" tabindex="-1">{headline(@groups.size, @table.size)}</h2>
       <p class="tally">"You named {@table.right()} of {@table.total()} slices exactly."</p>
       if round == :own { <AgainstFullDial table={@table}/> }
       if round.cue is not none { <DidItHelp right={@table.right()}/> }
@@ -35,7 +35,7 @@ pub view Report(round: Round, outcome: Outcome) {
     <div class="stage sheet"><Matrix table={@table} groups={@groups}/></div>
     <div class="actions">
       if counter.stage.next() is some(next) {
-        <button class="primary" on.click={counter.go_to(next)}>"Next: {next.label}"</button>
+        <button class="primary" on.click={counter.lead_to(next)}>"Next: {next.label}"</button>
       }
       <button on.click={counter.study_again()}>"Try again"</button>
     </div>

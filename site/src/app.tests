@@ -1,0 +1,64 @@
+import test_tabs { css, open_blank_tab, open_tab, role, wait }
+import ./apprentice { after_nine, blurred_nine, play_block, start_block, three_dial }
+
+with test_tabs
+
+test "the focus follows her from a lesson to its block, its results and the next lesson" {
+  tab = open_tab("/")
+  tab.click("3 settings")
+  start_block(tab)
+  expect tab.is_focused(role(:heading, "Name that slice"))
+  tab.click("Stop")
+  play_block(tab, three_dial, ["1111", "2222", "3333"])
+  expect tab.is_focused(role(:heading, "You kept all 3 apart"))
+  tab.click("Next: 5 settings")
+  expect tab.is_focused(role(:heading, "Two more settings"))
+}
+
+test "the arrow keys go along the tickets, past one that has results" {
+  tab = after_nine(blurred_nine)
+  tab.click("7 settings")
+  tab.press("right")
+  tab.press("right")
+  expect tab.is_focused(role(:tab, "Your dial")) and tab.is_visible("A dial for your eye")
+}
+
+test "only finished tickets are ticked, and a visit picks up after the furthest" {
+  tab = after_nine(blurred_nine)
+  tab.reload()
+  expect tab.count(css(".done")) == 1 and tab.count(css(".tickets > :nth-child(5) .done")) == 1
+  expect tab.is_visible("A dial for your eye")
+}
+
+test "holding Enter on a key calls just one slice" {
+  tab = open_tab("/")
+  tab.click("3 settings")
+  start_block(tab)
+  tab.focus("Call 2")
+  tab.key_down("enter")
+  wait(2s)
+  tab.key_repeat("enter")
+  expect tab.count(css(".hit, .miss")) == 1
+}
+
+test "a reload in the middle of a block drops it" {
+  tab = open_tab("/")
+  tab.click("3 settings")
+  start_block(tab)
+  tab.press("1")
+  tab.reload()
+  tab.click("3 settings")
+  expect tab.is_visible("Call 12 slices") and tab.count(css(".done")) == 0
+}
+
+test "a save that can't be read starts a new shift" {
+  tab = open_blank_tab()
+  tab.store(:local, "shift", `{"outcomes": 7}`)
+  tab.visit("/")
+  expect tab.is_visible("Which one is thicker?")
+}
+
+test "no sequence of presses makes the page panic" {
+  set_time_limit(2m)
+  after_nine(blurred_nine).run_random_steps(300)
+}
