@@ -10,6 +10,7 @@
   --wall: light-dark(#fbf6ec, #1f1a17);
   --enamel: #b23a2e;
   --right: #2f7d4f;
+  --sheet: light-dark(#fff, #2a2320);
   --cream: #fff8ea;
   --paper: light-dark(#ecd9b4, #d9c49c);
   --pencil: #4a3423;
@@ -79,15 +80,18 @@ h1, h2, h3 { font-family: var(--font-heading); letter-spacing: -0.01em }
 
 .actions button { height: 46px; padding: 0 18px }
 .actions .primary { flex: 1 0 auto; font-size: 1.05rem }
-h2:focus-visible { outline: none }
+
+/* A heading takes the focus only so that a screen reader starts there. */
+#heading { outline: none; scroll-margin-top: 200px }
 
 .words h2 { font-size: 1.75rem; line-height: 1.15 }
 .eyebrow { color: var(--primary-text); font-size: 0.75rem; font-weight: 700; letter-spacing: 0.12em; text-transform: uppercase }
 .caption { display: flex; gap: 10px; align-items: center; justify-content: center; min-height: 32px; text-align: center }
 
-.sheet { padding: 18px 20px; border-radius: 6px; background: var(--card); box-shadow: 0 1px 2px #3a220a33, 0 10px 24px -10px #3a220a55 }
+.sheet { padding: 18px 20px; border-radius: 6px; background: var(--sheet); box-shadow: 0 1px 2px #3a220a33, 0 10px 24px -10px #3a220a55 }
 
 .locked { display: grid; justify-items: center; gap: 12px; padding: 48px 20px; text-align: center }
+.locked h2 { font-size: 1.5rem }
 .locked .picture { width: min(280px, 100%) }
 .locked .actions { grid-area: auto }
 
@@ -118,7 +122,7 @@ h2:focus-visible { outline: none }
 .key:hover { border-color: var(--enamel) }
 .key:active { translate: 0 2px; box-shadow: none }
 .key:is(.lit, .right, .wrong) { border-color: transparent; color: #fff }
-.key.lit { background: var(--pencil) }
+.key.lit { background: light-dark(var(--pencil), #8a6238) }
 .key.right { background: var(--right) }
 .key.wrong { background: var(--enamel); text-decoration: line-through }
 
@@ -131,13 +135,19 @@ h2:focus-visible { outline: none }
   .station { grid-template: "words" "stage" "actions" / minmax(0, 1fr); gap: 14px }
   .machine { display: none }
   .tickets { display: grid; grid-template-columns: repeat(4, auto); gap: 4px; padding: 0 2px 4px }
-  .tickets [role=tab] { gap: 2px; height: 34px; padding: 0 2px; font-size: 0.8rem }
+  .tickets [role=tab] { gap: 2px; height: 36px; min-height: 0; padding: 0 2px; font-size: 0.8rem }
+
+  /* The tickets are closed during a block, and the keys need their room. */
+  .tickets:has(:disabled) { display: none }
+
   .sheet { padding: 12px 10px 14px 6px }
+  .words { gap: 7px; font-size: 0.9rem; line-height: 1.4 }
   .words h2 { font-size: 1.4rem }
   .keypad { gap: 3px; padding: 0 }
   .marks { gap: 4px }
   .marks span { width: 14px }
 
-  .shop { padding: 6px 12px 24px; gap: 10px }
+  .awning { margin-top: -12px }
+  .shop { padding: 2px 12px 24px; gap: 8px }
   .sign h1 { font-size: 1.5rem }
 }

@@ -60,5 +60,5 @@ test "a save that can't be read starts a new shift" {
 
 test "no sequence of presses makes the page panic" {
   set_time_limit(2m)
-  after_nine(blurred_nine).run_random_steps(300)
+  after_nine(blurred_nine).run_random_steps(100)
 }

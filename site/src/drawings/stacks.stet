@@ -4,7 +4,7 @@ import ../rules/summary { Played }
 
 const layer_height = 20
 const floor = 28 + most_settings * layer_height
-const rasher = "M 6 0 q 6 -5 12 0 t 12 0 t 12 0 t 12 0"
+const rasher = "M 6 0 q 6 -3 12 0 t 12 0 t 12 0 t 12 0"
 
 pub view Stacks(played: [Played]) {
   <div class="stacks">

@@ -1,5 +1,6 @@
 // A block in play. Its table isn't shown until the end, because the row totals would tell her which
 // settings are still to come.
+import widgets/shortcuts { KeyCaps }
 import ../drawings/paper { Paper, Sticker }
 import ../drawings/rasher { Rasher }
 import ../drawings/slicer { Slicer }
@@ -23,6 +24,15 @@ pub view Calling(playing: Run) {
       <p class="tally">"Slice {@slice_number} of {@block.size()} · {@block.table.right()} right"</p>
       <Marks marks={@block.table.answers.map(answer => answer.is_right())} total={@block.size()}/>
       <Announcement cue={@block.cue}/>
+      <p class="muted wide-only">
+        <small>
+          "You can type "
+          <KeyCaps keys="1"/>
+          " to "
+          <KeyCaps keys="{@block.dial.size()}"/>
+          " instead of clicking."
+        </small>
+      </p>
     </div>
     <div class="stage">
       <Paper description="One slice to name">

@@ -25,8 +25,8 @@ view Question(pair: Pair) {
     <p class="eyebrow">"Your first day at the deli"</p>
     <h2 id="heading" tabindex="-1">"Telling two slices apart is easy"</h2>
     <p>
-      "Naming one on its own is surprisingly hard. In about ten minutes you'll find out how many "
-      "thicknesses of bacon you can really hold, and get a dial that's spaced for your eye."
+      "Naming one alone is surprisingly hard. Find out how many thicknesses of bacon you can "
+      "hold, and get a dial spaced for your eye."
     </p>
     <p class="tally">"First, the easy part: pair {warm_up.turn + 1} of {pair_count}."</p>
     <Marks marks={warm_up.marks} total={pair_count}/>

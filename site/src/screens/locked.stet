@@ -7,7 +7,7 @@ pub view Locked() {
   <div class="sheet locked">
     <div class="picture"><Slicer dial={Dial.house(most_settings)} setting={none}/></div>
     <h2 id="heading" tabindex="-1">"The full dial comes first"</h2>
-    <p>"This round is built on how you do with all nine settings, and nothing else to go on."</p>
+    <p>"This round builds on your table for all nine settings, so call those first."</p>
     <div class="actions">
       <button class="primary" on.click={counter.lead_to(:nine)}>"Learn the nine"</button>
     </div>

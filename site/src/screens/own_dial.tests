@@ -73,3 +73,17 @@ test "a block isn't scored if another tab changes her dial in the middle of it" 
   expect first.has_text(css(".toast"), "That block wasn't scored")
   expect first.is_visible("Call 32 slices") and first.count(css(".matrix")) == 0
 }
+
+test "replaying the full dial warns that a new dial drops her score, and then it does" {
+  set_time_limit(2m)
+  tab = after_nine(blurred_nine)
+  tab.click("Your dial")
+  play_block(tab, blurred_dial, all_right)
+  tab.click("9 settings")
+  tab.click("Try again")
+  expect tab.has_text(css(".words"), "your score on the old one is dropped")
+
+  play_block(tab, nine_dial, all_right)
+  tab.click("Your dial")
+  expect tab.is_visible("Call 32 slices")
+}

@@ -3,6 +3,9 @@
 .overview { display: grid; grid-template-columns: minmax(0, 1fr); gap: 14px; padding: 22px 24px }
 .overview h2 { font-size: 1.75rem; line-height: 1.15 }
 
+.overview :global(:is(tr, th, td)) { background: var(--sheet) }
+.legend { font-size: 0.85rem; text-align: center }
+
 .till { display: grid; gap: 18px; filter: drop-shadow(0 1px 1px #3a220a44) }
 .till .actions { grid-area: auto }
 
@@ -24,6 +27,7 @@
 
 @media (max-width: 820px) {
   .closing { grid-template-columns: minmax(0, 1fr) }
-  .overview { padding: 16px 12px }
+  .overview { padding: 16px 12px; font-size: 0.9rem }
+  .overview :global(:is(th, td)) { padding-inline: 3px; font-size: 0.82rem }
   .overview h2 { font-size: 1.4rem }
 }

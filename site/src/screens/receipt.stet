@@ -18,10 +18,16 @@ pub view Receipt() {
       <div class="sheet overview">
         <h2 id="heading" tabindex="-1">{headline(most)}</h2>
         <p>
-          "That's your best with no second cue. In 1956, George Miller noticed that people can name "
-          "only about seven steps along a single scale, however many more they can tell apart."
+          if progress.shift.outcome(:nine) is none {
+            "That's your best so far, and you haven't tried the full dial yet. "
+          } else {
+            "That's your best with no second cue. "
+          }
+          "In 1956, George Miller noticed that people can name only a handful of steps along any "
+          "one scale, however many they can tell apart. He called it “the magical number seven”."
         </p>
         <Stacks played={@played}/>
+        <p class="legend muted">"Each rasher is a thickness that you kept apart from the rest."</p>
         <Rounds played={@played}/>
       </div>
       <div class="till">

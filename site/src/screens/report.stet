@@ -28,8 +28,8 @@ pub view Report(round: Round, outcome: Outcome) {
         }
       </ul>
       <p class="muted">
-        "A setting stands alone if three calls in four were right. A weaker one is boxed with its "
-        "neighbors, until three calls in four land in the box."
+        "Weak settings are boxed with their neighbors, until at least three calls in four land in "
+        "each box."
       </p>
     </div>
     <div class="stage sheet"><Matrix table={@table} groups={@groups}/></div>

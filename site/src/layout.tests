@@ -1,0 +1,34 @@
+import test_tabs { BrowserTab, css, open_tab }
+import ./apprentice { after_nine, blurred_nine, start_block }
+
+with test_tabs
+
+fn is_on_screen(tab: BrowserTab, target: Str, height: F64) -> Bool {
+  box = tab.bounding_box(target)
+  box.y >= 0.0 and box.y + box.height <= height
+}
+
+test "the first question is in view, and the paper is one size in a lesson and its block" {
+  (width, height) = each((1280, 720), (375, 667))
+  tab = open_tab("/")
+  tab.resize(width, height)
+  expect is_on_screen(tab, css(".keypad"), F64(height))
+
+  tab.click("9 settings")
+  in_lesson = tab.bounding_box(css(".paper")).width
+  start_block(tab)
+  expect tab.bounding_box(css(".paper")).width == in_lesson
+}
+
+test "every screen fits a phone, and a block's slice and keys are in view together" {
+  set_time_limit(2m)
+  tab = after_nine(blurred_nine)
+  tab.resize(360, 640)
+  for ticket in ["Warm-up", "7 settings", "9 settings", "Your dial", "Receipt", "Second cue"] {
+    tab.click(ticket)
+    expect not tab.overflows_horizontally(css("html"))
+  }
+
+  start_block(tab)
+  expect is_on_screen(tab, css(".paper"), 640.0) and is_on_screen(tab, css(".keypad"), 640.0)
+}
