@@ -11,6 +11,7 @@
   --enamel: #b23a2e;
   --right: #2f7d4f;
   --sheet: light-dark(#fff, #2a2320);
+  --faint: light-dark(#ebe3d6, #463c36);
   --cream: #fff8ea;
   --paper: light-dark(#ecd9b4, #d9c49c);
   --pencil: #4a3423;

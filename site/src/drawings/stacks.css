@@ -5,7 +5,7 @@ svg { display: block; width: 100%; border-bottom: 2px solid var(--foreground) }
 figcaption { margin-top: 6px; font-size: clamp(0.58rem, 2vw, 0.8rem); line-height: 1.2; text-align: center }
 
 path { fill: none }
-.lean { stroke: light-dark(#eee6d8, #453b34); stroke-width: 13 }
+.lean { stroke: var(--faint); stroke-width: 13 }
 .kept .lean { stroke: #b8402f }
 .kept .streak { stroke: #fdebd6; stroke-width: 3 }
 

@@ -14,7 +14,7 @@ th, td { height: auto; padding: 0; border: 0; background: none; text-align: cent
 th { color: var(--foreground); font-size: 1rem; font-weight: 700 }
 thead td { width: 28px; height: 28px }
 
-tbody td { position: relative; box-shadow: inset 0 0 0 0.5px light-dark(#e6e0d8, #463c36) }
+tbody td { position: relative; box-shadow: inset 0 0 0 0.5px var(--faint) }
 tbody td::before { content: ""; display: block; padding-top: 100% }
 tbody td.diagonal { background: color-mix(in srgb, var(--right) 9%, transparent) }
 
