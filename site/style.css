@@ -132,6 +132,11 @@ h1, h2, h3 { font-family: var(--font-heading); letter-spacing: -0.01em }
 .marks .hit { background: var(--right); border-color: transparent }
 .marks .miss { border: 4px solid var(--destructive) }
 
+@media (max-width: 1080px) {
+  .tickets { gap: 5px }
+  .tickets [role=tab] { gap: 3px; padding: 0 4px; font-size: 0.85rem }
+}
+
 @media (max-width: 820px) {
   .station { grid-template: "words" "stage" "actions" / minmax(0, 1fr); gap: 14px }
   .machine { display: none }

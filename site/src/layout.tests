@@ -20,6 +20,12 @@ test "the first question is in view, and the paper is one size in a lesson and i
   expect tab.bounding_box(css(".paper")).width == in_lesson
 }
 
+test "all of the tickets fit a small laptop" {
+  tab = open_tab("/")
+  tab.resize(830, 700)
+  expect not tab.overflows_horizontally(css(".tickets"))
+}
+
 test "every screen fits a phone, and a block's slice and keys are in view together" {
   set_time_limit(2m)
   tab = after_nine(blurred_nine)
