@@ -1,3 +1,4 @@
+import random
 import ./helpers { table_of }
 
 fn split_of(rows: [Str]) -> Text {
@@ -28,3 +29,13 @@ test "a doubtful setting joins the neighbor that it was called more often" {
 }
 
 test "a tie merges at the thick end" { expect split_of(["1111", "1223", "3333"]) == "1 2–3" }
+
+test "blind guessing on the full dial is hardly ever credited with keeping anything apart" {
+  var rng = random.new(1), lucky = 0
+  for _ in 0..500 {
+    rows = List.filled_by(9, _ => List.filled_by(4, _ => "{rng.between(1, 9)}").join(""))
+    if split_of(rows.map(row => row[..])) != "1–9" { lucky += 1 }
+  }
+
+  expect lucky < 25
+}

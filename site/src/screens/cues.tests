@@ -63,7 +63,13 @@ test "the lesson shows the cue in its lineup, its samples and its keys" {
   expect tab.count(css(".key:nth-child(6) rect")) == 3
     and tab.count(css(".key:nth-child(7) rect")) == 1
 
+  tab.click("Length")
+  expect slices_on_paper(tab).map(slice => slice.length)[3..7] == [130, 230, 330, 130]
+  expect tab.attribute(css(".key:nth-child(4) rect"), "height") == "5"
+  expect tab.attribute(css(".key:nth-child(6) rect"), "height") == "15"
+
   tab.click("Position")
+  expect tab.attribute(css(".key:nth-child(7) circle"), "cx") == "-8"
   expect slices_on_paper(tab).sorted_by(slice => slice.across).map(slice => slice.thickness)
     == [16, 34, 52, 22, 40, 58, 28, 46, 64]
   tab.click("Cut 7")
@@ -89,6 +95,11 @@ test "each cue gets its own verdict, against the full dial without one" {
 
   tab.click("Stripes")
   expect tab.texts(css(".bar strong")) == ["16", "36"]
+
+  tab.click("Receipt")
+  expect tab.texts(css(".slip dl:last-of-type dt"))
+    == ["Adding stripes", "Adding length", "Adding position"]
+  expect tab.texts(css(".slip dl:last-of-type dd")) == ["helped", "can't tell", "hurt"]
 }
 
 test "the cues wait for the full dial" {

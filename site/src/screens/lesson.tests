@@ -24,6 +24,11 @@ test "a number cuts that slice alone, by its button or by its key" {
   expect slices_on_paper(tab).map(slice => slice.thickness) == [52]
   expect tab.texts(css(".key.lit")) == ["4"] and tab.texts(css(".reading")) == ["4"]
 
+  expect tab.texts(css(".sticker")) == ["4"]
+
+  // The dial sweeps 250 degrees, and 4 of 5 is a quarter of that past the top.
+  expect (tab.attribute(css(".needle"), "style") else "").contains("rotate: 62.5deg")
+
   tab.click("Show them all")
   expect slices_on_paper(tab).size == 5
 }

@@ -41,6 +41,16 @@ test "each funnel spans its old settings, and ends at its new one" {
   expect tab.attribute(css(".old-number", text: "8"), "x") == "273"
 }
 
+test "the slicer's numbers are spaced as unevenly as her dial" {
+  tab = after_nine(blurred_nine)
+  tab.click("Your dial")
+  angles = List.filled_by(
+    5,
+    i => numbers_in(tab.attribute(css(".tick:nth-of-type({i + 1})"), "transform") else "")[0],
+  )
+  expect angles == [-125.0, -93.75, -46.875, 15.625, 93.75]
+}
+
 test "a perfect table and a hopeless one each get a smaller dial, and the reason" {
   tab = after_nine(all_right)
   tab.click("Your dial")

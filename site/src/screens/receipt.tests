@@ -37,6 +37,7 @@ test "the table, the stacks and the receipt all show the shift that she played" 
   stacks = List.filled_by(4, i => ".stacks figure:nth-child({i + 1})")
   expect stacks.map(stack => tab.count(css("{stack} .layer"))) == [3, 9, 5, 9]
   expect stacks.map(stack => tab.count(css("{stack} .kept"))) == [3, 5, 4, 9]
+  expect tab.texts(css(".stacks text")) == ["3/3", "5/9", "4/5", "9/9"]
 
   expect tab.texts(css(".slip dd"))
     == ["7 of 8", "16 of 36", "5", "1.6 mm", "2.2 mm", "3.1 mm", "4.3 mm", "5.8 mm", "helped"]

@@ -25,6 +25,7 @@ test "the table has each answer in its cell, and a box round each group" {
   box = tab.attribute(css("tbody tr:nth-child(3) td:nth-child(4) .box"), "style") else ""
   expect box.contains("width: 200%") and box.contains("height: 200%")
   expect tab.texts(css(".diagonal")) == ["4", "3", "1", "2", "3"]
+  expect tab.texts(css(".count-3")) == ["3", "3"]
 
   tab.hover(css("tbody tr:nth-child(3) td:nth-child(5) .count"))
   wait(1s)
