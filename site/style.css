@@ -47,7 +47,15 @@ h1, h2, h3 { font-family: var(--font-heading); letter-spacing: -0.01em }
 .sign h1 { font-size: 1.9rem; font-style: italic; color: var(--primary-text); white-space: nowrap }
 
 /* The stages hang from a rail, like order tickets. */
-.tickets { gap: 8px; padding: 0 8px 8px; border: 0; border-top: 6px solid light-dark(#b9bfc5, #596068); border-radius: 3px; box-shadow: none; overflow-x: auto }
+.tickets {
+  gap: 8px;
+  padding: 0 8px 8px;
+  border: 0;
+  border-top: 6px solid light-dark(#b9bfc5, #596068);
+  border-radius: 3px;
+  box-shadow: none;
+  overflow-x: auto;
+}
 
 .tickets [role=tab] {
   flex: 1 0 auto;
@@ -74,7 +82,16 @@ h1, h2, h3 { font-family: var(--font-heading); letter-spacing: -0.01em }
   gap: 16px 32px;
 }
 
-.stage { grid-area: stage; display: grid; gap: 8px; align-content: start; width: 100%; max-width: max(480px, (100svh - 290px) * 12 / 7); justify-self: center }
+.stage {
+  grid-area: stage;
+  display: grid;
+  gap: 8px;
+  align-content: start;
+  width: 100%;
+  max-width: max(480px, (100svh - 290px) * 12 / 7);
+  justify-self: center;
+}
+
 .words { grid-area: words; display: grid; gap: 10px; align-content: start }
 .actions { grid-area: actions; display: flex; flex-wrap: wrap; gap: 10px; align-content: start }
 .machine { grid-area: machine }
@@ -86,10 +103,30 @@ h1, h2, h3 { font-family: var(--font-heading); letter-spacing: -0.01em }
 #heading { outline: none; scroll-margin-top: 200px }
 
 .words h2 { font-size: 1.75rem; line-height: 1.15 }
-.eyebrow { color: var(--primary-text); font-size: 0.75rem; font-weight: 700; letter-spacing: 0.12em; text-transform: uppercase }
-.caption { display: flex; gap: 10px; align-items: center; justify-content: center; min-height: 32px; text-align: center }
 
-.sheet { padding: 18px 20px; border-radius: 6px; background: var(--sheet); box-shadow: 0 1px 2px #3a220a33, 0 10px 24px -10px #3a220a55 }
+.eyebrow {
+  color: var(--primary-text);
+  font-size: 0.75rem;
+  font-weight: 700;
+  letter-spacing: 0.12em;
+  text-transform: uppercase;
+}
+
+.caption {
+  display: flex;
+  gap: 10px;
+  align-items: center;
+  justify-content: center;
+  min-height: 32px;
+  text-align: center;
+}
+
+.sheet {
+  padding: 18px 20px;
+  border-radius: 6px;
+  background: var(--sheet);
+  box-shadow: 0 1px 2px #3a220a33, 0 10px 24px -10px #3a220a55;
+}
 
 .locked { display: grid; justify-items: center; gap: 12px; padding: 48px 20px; text-align: center }
 .locked h2 { font-size: 1.5rem }
@@ -99,7 +136,16 @@ h1, h2, h3 { font-family: var(--font-heading); letter-spacing: -0.01em }
 .finding { padding: 10px 12px; border-radius: 6px; background: light-dark(#f3e6cb, #382f27) }
 
 .groups { display: flex; flex-wrap: wrap; gap: 6px; margin: 2px 0; padding: 0; list-style: none }
-.groups li { display: grid; margin: 0; padding: 4px 9px; border: 2px solid var(--foreground); border-radius: 7px; line-height: 1.25; text-align: center }
+
+.groups li {
+  display: grid;
+  margin: 0;
+  padding: 4px 9px;
+  border: 2px solid var(--foreground);
+  border-radius: 7px;
+  line-height: 1.25;
+  text-align: center;
+}
 
 .keypad { display: flex; gap: 8px; padding: 0 calc(2.5% + 4px) }
 .keypad.two { justify-self: center; width: min(100%, 300px) }
@@ -128,7 +174,14 @@ h1, h2, h3 { font-family: var(--font-heading); letter-spacing: -0.01em }
 .key.wrong { background: var(--enamel); text-decoration: line-through }
 
 .marks { display: flex; flex-wrap: wrap; gap: 6px }
-.marks span { width: 21px; aspect-ratio: 1; border: 2px solid light-dark(#d8c9ad, #5d4f44); border-radius: 50% }
+
+.marks span {
+  width: 21px;
+  aspect-ratio: 1;
+  border: 2px solid light-dark(#d8c9ad, #5d4f44);
+  border-radius: 50%;
+}
+
 .marks .hit { background: var(--right); border-color: transparent }
 .marks .miss { border: 4px solid var(--destructive) }
 

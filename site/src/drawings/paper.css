@@ -20,4 +20,11 @@
 .sticker circle { fill: var(--pencil); stroke: var(--cream); stroke-width: 4 }
 .sticker.right circle { fill: var(--right) }
 .sticker.wrong circle { fill: var(--enamel) }
-.sticker text { fill: #fff; font-size: 36px; font-weight: 700; text-anchor: middle; dominant-baseline: central }
+
+.sticker text {
+  fill: #fff;
+  font-size: 36px;
+  font-weight: 700;
+  text-anchor: middle;
+  dominant-baseline: central;
+}

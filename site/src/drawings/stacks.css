@@ -2,7 +2,13 @@
 
 figure { flex: 0 1 66px; min-width: 0 }
 svg { display: block; width: 100%; border-bottom: 2px solid var(--foreground) }
-figcaption { margin-top: 6px; font-size: clamp(0.58rem, 2vw, 0.8rem); line-height: 1.2; text-align: center }
+
+figcaption {
+  margin-top: 6px;
+  font-size: clamp(0.58rem, 2vw, 0.8rem);
+  line-height: 1.2;
+  text-align: center;
+}
 
 path { fill: none }
 .lean { stroke: var(--faint); stroke-width: 13 }

@@ -26,7 +26,7 @@ pub table name_of(cue: Cue) -> Str {
 pub view Announcement(cue: Cue?) {
   <p class="announcement" class.finding={cue is not none} class.muted={cue is none}>
     match cue {
-      none => "Length, position and stripes are left to chance."
+      none => "A single slice's length, position and stripes are left to chance."
       some(:stripes) => {
         <strong>"Stripes are a cue. "</strong>
         "Settings 1, 4 and 7 have one white stripe; 2, 5 and 8 have two; and 3, 6 and 9 have three."

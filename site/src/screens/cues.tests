@@ -50,7 +50,7 @@ test "a cue is announced all through its block, and is gone from the next plain 
   tab.click("Stop")
   tab.click("9 settings")
   tab.click("Try again")
-  expect tab.is_visible("Length, position and stripes are left to chance.")
+  expect tab.is_visible("A single slice's length, position and stripes are left to chance.")
   expect tab.count(css(".reminder")) == 0
   seen = play_block(tab, nine_dial, all_right)
   expect not is_tied_to_setting(seen, slice => slice.length)

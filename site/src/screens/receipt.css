@@ -1,4 +1,9 @@
-.closing { display: grid; grid-template-columns: minmax(0, 1fr) 330px; align-items: start; gap: 20px 32px }
+.closing {
+  display: grid;
+  grid-template-columns: minmax(0, 1fr) 330px;
+  align-items: start;
+  gap: 20px 32px;
+}
 
 .overview { display: grid; grid-template-columns: minmax(0, 1fr); gap: 14px; padding: 22px 24px }
 .overview h2 { font-size: 1.75rem; line-height: 1.15 }
@@ -19,8 +24,21 @@
   mask: conic-gradient(from -45deg at bottom, transparent, #000 1deg 89deg, transparent 90deg) 50% / 15px 100%;
 }
 
-.slip h3 { font: inherit; font-size: 1.15rem; font-weight: 700; letter-spacing: 0.1em; text-transform: uppercase }
-.slip dl, .slip > p:last-child { display: block; margin: 12px 0 0; padding-top: 12px; border-top: 1px dashed #8c8178 }
+.slip h3 {
+  font: inherit;
+  font-size: 1.15rem;
+  font-weight: 700;
+  letter-spacing: 0.1em;
+  text-transform: uppercase;
+}
+
+.slip dl, .slip > p:last-child {
+  display: block;
+  margin: 12px 0 0;
+  padding-top: 12px;
+  border-top: 1px dashed #8c8178;
+}
+
 .slip dl div { display: flex; justify-content: space-between; gap: 12px }
 .slip dt, .slip dd { margin: 0; color: inherit; font: inherit }
 .slip dd { font-weight: 700 }
