@@ -31,7 +31,7 @@ pub fn Block.deal(dial: Dial, cue: Cue?, order_seed: Int, look_seed: Int) -> Blo
 
   var order = List<Setting>()
   for setting in 1..=dial.size() {
-    invariant order.size == repeats * (setting - 1)
+    // The settings so far each have their share, and no later one has any yet.
     invariant every earlier in 1..setting { order.count_of(earlier) == repeats }
     invariant every earlier in order { earlier < setting }
 

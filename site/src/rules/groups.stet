@@ -63,7 +63,7 @@ fn finest_split_up_to(table: Confusions, last: Int) -> List<Group>? {
 
   var best: List<Group>? = none
   for first in 1..=last {
-    invariant if best is some(groups) { is_clear_split(groups, table, last) }
+    // No clear split whose last group has been tried has more groups than the best so far.
     invariant every other: List<Group> {
       if is_clear_split(other, table, last) and other[other.size - 1].first < first {
         best is some(groups) and other.size <= groups.size

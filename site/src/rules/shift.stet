@@ -35,6 +35,8 @@ pub fn Outcome.of(block: Block) -> Outcome? {
   claim if result is some(outcome) { outcome.dial == block.dial and outcome.table == block.table }
 
   if not block.is_finished() { return none }
+
+  // Each row's total is the number of times that its setting was dealt.
   prove every setting in 1..=block.dial.size() { block.table.times_cut(setting) == repeats } by {
     finished_rows_are_equal(block, setting)
   }
