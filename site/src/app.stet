@@ -16,7 +16,7 @@ import ./screens/locked { Locked }
 import ./screens/receipt { Receipt }
 import ./screens/report { Report }
 
-// Her results are never erased unless she has said yes.
+// The shift is never erased unless she has said yes.
 claim before progress.erase() { dialog.confirm returned true }
 
 view Page() {

@@ -5,7 +5,7 @@ import ./rules/dial { Dial, Setting }
 import ./rules/look { Look }
 import ./rules/shift { Outcome, Round, Shift }
 
-// The stages are the tickets along the top of the page.
+// The stages are the tickets along the top of the page. The cue's round is whichever she picks.
 pub table Stage | label: Str   | round: Round? {
   warm_up       | "Warm-up"    | none
   three         | "3 settings" | :three
@@ -13,7 +13,7 @@ pub table Stage | label: Str   | round: Round? {
   seven         | "7 settings" | :seven
   nine          | "9 settings" | :nine
   own           | "Your dial"  | :own
-  cue           | "Second cue" | :stripes
+  cue           | "Second cue" | none
   receipt       | "Receipt"    | none
 }
 
