@@ -26,7 +26,7 @@ The proofs are about the code in site/src/rules. No proof says what's drawn, so 
 | Each answer adds to exactly one cell | A call adds one to the cell for the slice that was due and the number that was called, and changes no other. It's refused only if that number isn't on the dial or the block is over, and then nothing changes. | That a double click, a held key or a press between slices makes no extra call. |
 | The proposed dial merges only neighbors | Its groups are unbroken runs that cover the old dial in order. It's always smaller, it runs from thin to thick, and each new thickness lies within its group's range. If you kept from 2 to 8 groups apart, it has that many settings, and each is a group that you kept apart. | That each new thickness is the middle of its group, and which groups are chosen in a tie or at a score of 1 or 9. |
 | Position and length never hint at thickness, unless announced | Change a block's dial and its order, and each slice still has the same position, length, stripes and curl, apart from the one feature that's the block's cue. A cue never looks the same for two neighbors. | That the cue that's announced is the one in use, and that the other features vary. That the order and the looks get separate random seeds is one line in run.stet, which no check covers. |
-| Your score is the most groups that you kept apart | Every group that's counted passes the test below, and no split into more groups would. | Counting the calls that land in a group. |
+| Your score is the most groups that you kept apart | Every group that's counted passes the test below, and no split into more groups would. | That test itself: counting the calls that land in a group, and the three-in-four threshold. |
 | A cue's verdict follows the scores | "Helped" or "hurt" needs a gap of at least 4 slices in that direction, and a gap of 9 always gets one. | The exact threshold, which is compared with the textbook formula for every pair of scores. |
 
 It's also proved, on Stet's experimental model of a page, that the function that erases a shift is called only after a yes in a dialog.
