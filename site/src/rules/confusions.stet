@@ -40,11 +40,33 @@ pub fn Confusions.cell(self, cut: Setting, called: Setting) -> Size {
   @answers.count(answer => answer.cut == cut and answer.called == called)
 }
 
+// What the cells add up to, from row `top` to row `bottom` and from column `left` to column
+// `right`.
+pub spec fn Confusions.box_sum(
+  self,
+  top: Setting,
+  bottom: Setting,
+  left: Setting,
+  right: Setting,
+) -> Int {
+  range_list(top, bottom + 1).sum(cut => @row_sum(cut, left, right))
+}
+
+pub spec fn Confusions.row_sum(self, cut: Setting, left: Setting, right: Setting) -> Int {
+  range_list(left, right + 1).sum(called => @cell(cut, called))
+}
+
 pub fn Confusions.times_cut(self, cut: Setting) -> Size {
   @answers.count(answer => answer.cut == cut)
 }
 
-pub fn Confusions.right(self) -> Size { @answers.count(answer => answer.is_right()) }
+pub fn Confusions.right(self) -> Size {
+  // It's the sum of the table's diagonal.
+  claim result == range_list(1, @size + 1).sum(setting => @cell(setting, setting))
+
+  proof diagonal_counts_answers(self, @size)
+  @answers.count(answer => answer.is_right())
+}
 
 pub fn Confusions.total(self) -> Size { @answers.size }
 
@@ -52,5 +74,41 @@ pub fn Confusions.total(self) -> Size { @answers.size }
 pub fn Confusions.percent_right(self) -> Int {
   require @total() > 0
 
+  // It's within half a point of the true share, and a half goes up.
+  claim -@total() < 2 * (result * @total() - 100 * @right()) <= @total()
+
   (200 * @right() + @total()) / (2 * @total())
+}
+
+// Adding up a box's cells is the same as counting the answers that fall in it.
+pub proof fn box_counts_answers(
+  table: Confusions,
+  top: Setting,
+  bottom: Setting,
+  left: Setting,
+  right: Setting,
+) {
+  require top <= bottom and left <= right
+
+  claim table.box_sum(top, bottom, left, right)
+    == table.answers.count(answer => top <= answer.cut <= bottom and left <= answer.called <= right)
+
+  row_counts_answers(table, bottom, left, right)
+  if top < bottom { box_counts_answers(table, top, bottom - 1, left, right) }
+}
+
+proof fn row_counts_answers(table: Confusions, cut: Setting, left: Setting, right: Setting) {
+  require left <= right
+
+  claim table.row_sum(cut, left, right)
+    == table.answers.count(answer => answer.cut == cut and left <= answer.called <= right)
+
+  if left < right { row_counts_answers(table, cut, left, right - 1) }
+}
+
+proof fn diagonal_counts_answers(table: Confusions, last: Setting) {
+  claim range_list(1, last + 1).sum(setting => table.cell(setting, setting))
+    == table.answers.count(answer => answer.cut == answer.called and answer.cut <= last)
+
+  if last > 1 { diagonal_counts_answers(table, last - 1) }
 }

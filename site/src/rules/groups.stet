@@ -1,6 +1,6 @@
 // Reads a table of confusions: into how many runs of neighbors can the dial be split, so that she
 // keeps each run apart from the rest?
-import ./confusions { Confusions }
+import ./confusions { Confusions, box_counts_answers }
 import ./dial { Setting }
 
 // The settings from `first` to `last`, with none left out between them.
@@ -14,16 +14,27 @@ pub fn Group.label(self) -> Text {
 
 // How many slices were cut at one of the group's settings.
 pub fn Group.slices(self, table: Confusions) -> Size {
+  // It's the sum of the group's whole rows.
+  claim result == table.box_sum(@first, @last, 1, table.size)
+
+  proof box_counts_answers(table, @first, @last, 1, table.size)
   table.answers.count(answer => @has(answer.cut))
 }
 
 // How many of those were also called as one of its settings.
 pub fn Group.hits(self, table: Confusions) -> Size {
+  // It's the sum of the cells in the group's box.
+  claim result == table.box_sum(@first, @last, @first, @last)
+
+  proof box_counts_answers(table, @first, @last, @first, @last)
   table.answers.count(answer => @has(answer.cut) and @has(answer.called))
 }
 
 // She keeps a group apart if at least three of its slices in four were called within it.
 pub fn Group.is_kept_apart(self, table: Confusions) -> Bool {
+  // There are at least three calls inside its box for each one outside.
+  claim result == (@hits(table) >= 3 * (@slices(table) - @hits(table)))
+
   4 * @hits(table) >= 3 * @slices(table)
 }
 
@@ -90,4 +101,44 @@ fn finest_split_up_to(table: Confusions, last: Int) -> List<Group>? {
 
 fn merit(groups: [Group], table: Confusions) -> (Int, Int) {
   (groups.size, groups.sum(group => group.hits(table)))
+}
+
+// She's never marked down for a block without a mistake.
+pub proof fn perfect_calls_keep_all_apart(table: Confusions) {
+  require every answer in table.answers { answer.called == answer.cut }
+
+  claim finest_split(table).size == table.size
+
+  spec singles =
+    range_list(1, table.size + 1).map(setting => Group { first: setting, last: setting })
+  prove every group in singles { group.is_kept_apart(table) } by {
+    count_same(
+      table.answers,
+      answer => group.has(answer.cut),
+      answer => group.has(answer.cut) and group.has(answer.called),
+    )
+  }
+
+  prove is_clear_split(singles, table, table.size)
+  spec split = finest_split(table)
+  prove every i in 0..split.size { split[i].first > i }
+}
+
+// Nor can she score by pressing one key all the way through.
+pub proof fn one_number_keeps_nothing_apart(table: Confusions, number: Setting) {
+  require every answer in table.answers { answer.called == number }
+  require every setting in 1..=table.size { table.times_cut(setting) > 0 }
+
+  claim finest_split(table).size == 1
+
+  // Every group has to have the number, and no two groups share a setting.
+  spec split = finest_split(table)
+  prove every i in 0..split.size { split[i].last <= table.size }
+  prove every group in split { group.has(number) } by {
+    prove table.times_cut(group.first) > 0
+    prove group.slices(table) > 0
+    prove group.hits(table) > 0
+  }
+
+  prove split.size < 2 or (split[0].has(number) and split[1].has(number))
 }

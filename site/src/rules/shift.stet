@@ -3,7 +3,7 @@ import json { Json }
 import ./block { Block, finished_rows_are_equal, repeats }
 import ./confusions { Confusions }
 import ./dial { Dial, DialSize, most_settings }
-import ./groups { finest_split }
+import ./groups { Group, finest_split, is_clear_split }
 import ./look { Cue }
 import ./pairs { PairsRight }
 import ./proposal { Proposal, propose }
@@ -44,7 +44,18 @@ pub fn Outcome.of(block: Block) -> Outcome? {
   Outcome { dial: block.dial, table: block.table }
 }
 
-pub fn Outcome.kept_apart(self) -> Size { finest_split(@table).size }
+pub fn Outcome.kept_apart(self) -> Size {
+  // Her score is the size of a clear split, and no clear split is larger.
+  claim any split: List<Group> {
+    is_clear_split(split, @table, @dial.size()) and split.size == result
+  }
+
+  claim every split: List<Group> {
+    if is_clear_split(split, @table, @dial.size()) { split.size <= result }
+  }
+
+  finest_split(@table).size
+}
 
 pub type Shift { pub pairs_right: PairsRight? = none, outcomes: Map<Round, Outcome> }
   claim if @outcomes.get(:nine) is some(full) { full.dial.size() == most_settings }
