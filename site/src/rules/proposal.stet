@@ -22,14 +22,28 @@ pub fn propose(house: Dial, table: Confusions) -> Proposal {
     house.thickness(group.first) <= result.dial.thicknesses[i] <= house.thickness(group.last)
   }
 
+  // It's midway between their ends, rounded down to a tenth of a millimeter.
+  claim every i, group in result.groups {
+    is_midway(result.dial.thicknesses[i], house.thickness(group.first), house.thickness(group.last))
+  }
+
   // She isn't given a setting that she failed to keep apart, or fewer than she could hold.
   spec score = finest_split(table).size
   claim if 2 <= score < house.size() {
     is_clear_split(result.groups, table, house.size()) and result.dial.size() == score
   }
 
+  // The other two scores get the nearest size, and she's told the true reason.
+  claim result.dial.size() == score.clamp(2, house.size() - 1)
+  claim (result.basis == :nothing_kept) == (score == 1)
+  claim (result.basis == :everything_kept) == (score >= house.size())
+
   (groups, basis) = choose_groups(table)
   Proposal { dial: merge(house, groups), groups, basis }
+}
+
+spec fn is_midway(middle: Int, thin: Int, thick: Int) -> Bool {
+  0 <= (thick - middle) - (middle - thin) <= 1
 }
 
 fn choose_groups(table: Confusions) -> (List<Group>, Basis) {
