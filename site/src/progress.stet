@@ -8,7 +8,7 @@ live saved_shift = storage.slot("shift", Shift())
 
 pub live shift = @saved_shift.value
 
-pub fn record_warm_up(right: PairsRight) { @saved_shift.change(it => it.pairs_right = right) }
+pub fn record_warm_up(right: PairsRight) { @saved_shift.change(it => it.record_warm_up(right)) }
 
 pub fn record(round: Round, block: Block) -> Bool {
   @saved_shift.change(it => it.record(round, block))

@@ -37,9 +37,14 @@ pub fn Dial.new(take thicknesses: List<Thickness>) -> Dial {
 pub fn Dial.house(size: DialSize) -> Dial {
   claim result.size() == size
   claim result.thickness(1) == thinnest and result.thickness(size) == thickest
+
   // Its steps differ by no more than the rounding to a tenth of a millimeter.
   claim every setting in 2..=size {
-    0 <= result.thickness(setting) - result.thickness(setting - 1) - (thickest - thinnest) / (size - 1) <= 1
+    0
+      <= result.thickness(setting)
+        - result.thickness(setting - 1)
+        - (thickest - thinnest) / (size - 1)
+      <= 1
   }
 
   Dial { thicknesses: List.filled_by(size, i => thinnest + i * (thickest - thinnest) / (size - 1)) }

@@ -57,16 +57,38 @@ pub fn Outcome.kept_apart(self) -> Size {
   finest_split(@table).size
 }
 
-pub type Shift { pub pairs_right: PairsRight? = none, outcomes: Map<Round, Outcome> }
+pub type Shift { pub readonly pairs_right: PairsRight? = none, outcomes: Map<Round, Outcome> }
   claim if @outcomes.get(:nine) is some(full) { full.dial.size() == most_settings }
+  // No change leaves a score beside a dial that it wasn't earned on. This isn't a claim on the
+  // value itself, since then a new way to propose a dial would make every saved shift unreadable.
+  claim every method {
+    if old @has_no_stale_score() { @has_no_stale_score() }
+  }
 
 pub Shift is Json
 
-pub fn Shift.new() -> Shift { Shift { outcomes: Map() } }
+// Every score is on the dial that its round has now.
+spec fn Shift.has_no_stale_score(self) -> Bool {
+  every round: Round {
+    if @outcomes.get(round) is some(outcome) { @dial_for(round) == outcome.dial }
+  }
+}
+
+pub fn Shift.new() -> Shift {
+  claim result.has_no_stale_score()
+
+  Shift { outcomes: Map() }
+}
 
 pub fn Shift.outcome(self, round: Round) -> Outcome? { @outcomes.get(round) }
 
 pub fn Shift.proposal(self) -> Proposal? {
+  // It comes from the latest block on the nine with no cue, and from nothing else.
+  claim match @outcome(:nine) {
+    some(full) => result == propose(full.dial, full.table)
+    none => result is none
+  }
+
   full = try @outcomes.get(:nine)
   propose(full.dial, full.table)
 }
@@ -74,9 +96,27 @@ pub fn Shift.proposal(self) -> Proposal? {
 // This is none while the round is locked. Her own dial and the cues both build on the full dial's
 // table, so they wait for it.
 pub fn Shift.dial_for(self, round: Round) -> Dial? {
+  claim (result is none)
+    == (round is :own | :stripes | :length | :position and @outcome(:nine) is none)
+  claim if result is some(dial) {
+    match round {
+      :three => dial == Dial.house(3)
+      :five => dial == Dial.house(5)
+      :seven => dial == Dial.house(7)
+      :nine | :stripes | :length | :position => dial == Dial.house(9)
+      :own => dial == @proposal()?.dial
+    }
+  }
+
   size = round.house_size else return @proposal()?.dial
   if round.cue is not none and not @outcomes.has(:nine) { return none }
   Dial.house(size)
+}
+
+pub fn Shift.record_warm_up(edit self, right: PairsRight) {
+  claim identical(self, Shift { ..old self, pairs_right: right })
+
+  @pairs_right = right
 }
 
 // Returns false unless the block is finished, and has the dial and the cue that the round has now.
@@ -84,9 +124,27 @@ pub fn Shift.dial_for(self, round: Round) -> Dial? {
 pub fn Shift.record(edit self, round: Round, block: Block) -> Bool {
   claim result
     == (block.is_finished() and block.cue == round.cue and old @dial_for(round) == block.dial)
-  claim if result { @outcome(round)?.table == block.table } else { identical(self, old self) }
+  claim if result { @outcome(round) == Outcome.of(block) } else { identical(self, old self) }
+  claim @pairs_right == old @pairs_right
+
+  // Every other score stays as it was, unless this is a block on the nine that changes her dial.
+  // Then her score on the old dial goes.
   claim every other: Round {
-    other == round or other == :own or @outcome(other) == old @outcome(other)
+    if result
+        and round == :nine
+        and other == :own
+        and (old @outcome(:own))?.dial != @dial_for(:own) {
+      @outcome(other) is none
+    } else {
+      other == round or @outcome(other) == old @outcome(other)
+    }
+  }
+
+  // She never loses a score on a dial that's still hers.
+  claim every other: Round {
+    if old @outcome(other) is some(earned) and other != round and @dial_for(other) == earned.dial {
+      @outcome(other) == earned
+    }
   }
 
   if block.cue != round.cue or @dial_for(round) != block.dial { return false }

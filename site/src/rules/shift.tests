@@ -32,6 +32,16 @@ test "a score on her own dial lasts for as long as that's the dial proposed" {
   expect shift.outcome(:own) is none
 }
 
+test "a block on any other round leaves her score on her own dial" {
+  round = each(Round.three, :five, :seven, :stripes, :length, :position)
+  var shift = after_nine("222555888")
+  expect shift.record(:own, played(Dial([22, 40, 58]), "123"))
+
+  house = shift.dial_for(round) else panic("the round should be open")
+  expect shift.record(round, played(house, "111111111", cue: round.cue))
+  expect shift.outcome(:own)?.kept_apart() == 3 and shift.dial_for(:own) == Dial([22, 40, 58])
+}
+
 test "a saved shift reads back, unless its rows have been made unequal" {
   shift = after_nine("222555888")
   saved = json.encode(shift)

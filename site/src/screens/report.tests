@@ -69,3 +69,22 @@ test "a block can be played and scored when the browser won't save it" {
   play_block(tab, three_dial, ["1111", "2222", "3333"])
   expect tab.is_visible("You kept all 3 apart")
 }
+
+test "two tabs that play at the same time each keep their block" {
+  (first, second) = (open_tab("/"), open_tab("/"))
+  first.click("3 settings")
+  second.click("5 settings")
+  start_block(first)
+  start_block(second)
+  for turn in 0..20 {
+    if turn >= 8 { first.press("1") }
+    second.press("2")
+    wait(2s)
+  }
+
+  tab = each(first, second, open_tab("/"))
+  tab.click("3 settings")
+  expect table_rows(tab) == List.filled(3, "4..")
+  tab.click("5 settings")
+  expect table_rows(tab) == List.filled(5, ".4...")
+}
