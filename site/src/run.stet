@@ -3,27 +3,15 @@ import widgets/dialog
 import widgets/toasts
 import ./counter { new_seed }
 import ./progress
-import ./rules/block { Block, Slice }
-import ./rules/confusions { Answer }
+import ./rules/block { Block }
 import ./rules/dial { Setting }
+import ./rules/play { Run }
 import ./rules/shift { Round }
 
 // The paper is bare between slices, so that one can't be compared with the next.
 const cutting_time = 400ms
 const time_to_see_right = 600ms
 const time_to_see_wrong = 1400ms
-
-pub type Phase = cutting | asking | marked(Answer)
-pub data Run { round: Round, block: Block, phase: Phase = :cutting }
-
-// The slice that's on the paper. It stays there while its answer is marked.
-pub fn Run.slice(self) -> Slice? {
-  match @phase {
-    :cutting => none
-    :asking => @block.slice(@block.table.total())
-    :marked(_) => @block.slice(@block.table.total() - 1)
-  }
-}
 
 pub var current: Run? = none
 
@@ -34,16 +22,14 @@ pub fn start() {
   if @current is not none { return }
 
   counter.show_lineup()
-  @current = Run { round, block: Block.deal(dial, round.cue, new_seed(), new_seed()) }
+  @current = Run.deal(round, dial, new_seed(), new_seed())
   counter.focus_heading()
 }
 
-// A call counts only while a slice is waiting for one, so a second press can't answer the next.
 pub fn call(setting: Setting) {
   var run = @current else return
-  if run.phase != :asking or not run.block.call(setting) { return }
+  if not run.call(setting) { return }
 
-  run.phase = :marked(run.block.table.answers.last() else panic("the call wasn't added"))
   if run.block.is_finished() { finish(run.round, run.block) }
   @current = run
 }
@@ -76,9 +62,7 @@ task keep_pace {
 
 fn move_on() {
   if @current?.block.is_finished() == true { leave() }
-  if edit @current is some(run) {
-    run.phase = if run.phase == :cutting { :asking } else { :cutting }
-  }
+  if edit @current is some(run) { run.move_on() }
 }
 
 pub action stop() {

@@ -5,7 +5,8 @@ import ../drawings/paper { Paper, Sticker }
 import ../drawings/rasher { Rasher }
 import ../drawings/slicer { Slicer }
 import ../rules/confusions { Answer }
-import ../run { Run }
+import ../rules/play { Phase, Run }
+import ../run
 import ./cues { Announcement }
 import ./keypad { Keypad }
 
@@ -58,7 +59,7 @@ pub view Calling(playing: Run) {
   </div>
 }
 
-view Prompt(phase: run.Phase) {
+view Prompt(phase: Phase) {
   match phase {
     :cutting => <span class="muted">"Slicing…"</span>
     :asking => "Which setting cut this?"

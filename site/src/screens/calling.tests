@@ -56,6 +56,44 @@ test "the paper is bare between slices, and a call made then doesn't count" {
   expect tally(tab) == "Slice 2 of 12 · 1 right" and tab.is_visible("Which setting cut this?")
 }
 
+// How long the paper goes on showing this many slices, to within 50 ms, and up to 3 seconds.
+fn time_showing(tab: BrowserTab, slices: Int) -> Duration {
+  var time = 0ms
+  while tab.count(css(".rasher")) == slices and time < 3s {
+    wait(50ms)
+    time += 50ms
+  }
+
+  time
+}
+
+test "after every call, right or wrong, the paper is bare for long enough to forget" {
+  tab = in_a_block()
+  for turn in 0..11 {
+    cut = setting_on_paper(tab, three_dial)
+    tab.press("{if turn % 2 == 0 { cut } else { cut % 3 + 1 }}")
+    expect 550ms <= time_showing(tab, 1) <= 1450ms
+    expect tab.count(css(".rasher, .sticker, .needle")) == 0
+    expect 350ms <= time_showing(tab, 0) <= 450ms
+  }
+
+  expect time_showing(tab, 1) == 3s and tally(tab) == "Slice 12 of 12 · 6 right"
+}
+
+test "no words give a waiting slice away, and the table stays hidden until the block is over" {
+  tab = in_a_block()
+  first_screen = tab.screen().replace(tally(tab), "")
+  for _ in 0..12 {
+    expect tab.screen().replace(tally(tab), "") == first_screen
+    expect tab.name_of(css(".paper")) == "One slice to name"
+    expect tab.count(css(".matrix, .needle, .sticker, .set, .key.right, .key.lit")) == 0
+    tab.press("1")
+    wait(2s)
+  }
+
+  expect tab.count(css(".matrix")) == 1
+}
+
 test "a double click, a held key and a number that's off the dial don't add answers" {
   tab = in_a_block()
   tab.press("4")
