@@ -1,6 +1,7 @@
 // Where she is in the shift, and what's on the counter. None of this outlasts a reload.
 import ./progress
 import ./rules/block { Slice }
+import ./rules/chance { new_seed }
 import ./rules/dial { Dial, Setting }
 import ./rules/look { Look }
 import ./rules/shift { Outcome, Round, Shift }
@@ -47,8 +48,6 @@ pub live outcome: Outcome? = if @round is some(round) and not @is_studying_again
 
 // Another tab can change her own dial while a sample from the old one is on the paper.
 pub live sample: Sample? = if @last_sample?.dial == @dial { @last_sample } else { none }
-
-pub fn new_seed() -> Int { Random.below(1 << 48) }
 
 // A visit picks up after the furthest stage that she has finished.
 fn where_she_left_off() -> Stage {

@@ -1,7 +1,7 @@
 // The block that's being played, and its pace.
 import widgets/dialog
 import widgets/toasts
-import ./counter { new_seed }
+import ./counter
 import ./progress
 import ./rules/block { Block }
 import ./rules/dial { Setting }
@@ -22,7 +22,7 @@ pub fn start() {
   if @current is not none { return }
 
   counter.show_lineup()
-  @current = Run.deal(round, dial, new_seed(), new_seed())
+  @current = Run.deal(round, dial)
   counter.focus_heading()
 }
 

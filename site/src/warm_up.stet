@@ -1,6 +1,7 @@
 // The warm-up that's being played.
-import ./counter { new_seed }
+import ./counter
 import ./progress
+import ./rules/chance { new_seed }
 import ./rules/pairs { Pair, Side, deal_pairs, pair_count }
 
 var dealt = deal_pairs(new_seed())

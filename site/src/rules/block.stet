@@ -78,6 +78,11 @@ pub fn Block.call(edit self, called: Setting) -> Bool {
   true
 }
 
+// The order doesn't depend on the looks' seed, or on the cue.
+pub proof fn order_ignores_looks(dial: Dial, order_seed: Int, a: (Cue?, Int), b: (Cue?, Int)) {
+  claim Block.deal(dial, a.0, order_seed, a.1).order == Block.deal(dial, b.0, order_seed, b.1).order
+}
+
 // Swap a block's dial and order for any others, and each slice still lies in the same place, with
 // the same length, stripes and curl. The only exception is the feature that is the block's cue.
 pub proof fn looks_never_hint(a: Block, b: Block, turn: Size) {

@@ -1,5 +1,6 @@
 // A block in play, and what's on the paper at each moment of it.
 import ./block { Block, Slice }
+import ./chance { new_seed }
 import ./confusions { Answer }
 import ./dial { Dial, Setting }
 import ./shift { Round }
@@ -21,11 +22,19 @@ pub type Run { pub readonly round: Round, pub readonly block: Block, pub readonl
   // The table changes only while a slice is waiting for its call.
   claim every method { old @phase == :asking or @block.table == old @block.table }
 
-pub fn Run.deal(round: Round, dial: Dial, order_seed: Int, look_seed: Int) -> Run {
+// This is the only way to start a run, and it takes no seeds, so a caller can't reuse one.
+pub fn Run.deal(round: Round, dial: Dial) -> Run {
   claim result.round == round and result.block.dial == dial
   claim result.block.table.total() == 0 and result.slice() is none
 
-  Run { round, block: Block.deal(dial, round.cue, order_seed, look_seed), phase: :cutting }
+  // It makes two new draws, from all of the seeds. One sets the order, and the other the looks.
+  claim Random.below.calls.size == 2
+  claim before Random.below(count) { count >= 1 << 48 }
+  claim Random.below.calls[0].result is some(order_seed)
+    and Random.below.calls[1].result is some(look_seed)
+    and result.block == Block.deal(dial, round.cue, order_seed, look_seed)
+
+  Run { round, block: Block.deal(dial, round.cue, new_seed(), new_seed()), phase: :cutting }
 }
 
 // The slice that's on the paper. It stays there while its answer is marked.

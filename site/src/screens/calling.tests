@@ -1,5 +1,8 @@
 import test_tabs { BrowserTab, css, open_tab, wait }
-import ../apprentice { play_block, setting_on_paper, slices_on_paper, start_block, three_dial }
+import ../apprentice {
+  Seen, all_right, five_dial, play_block, setting_on_paper, slices_on_paper, start_block,
+  three_dial,
+}
 
 with test_tabs
 
@@ -23,6 +26,35 @@ test "a block shows each thickness four times, at lengths and places that vary" 
   expect Set.of(thin.map(slice => slice.length)).size > 1
   expect Set.of(thin.map(slice => slice.across)).size > 1
   expect not tab.is_visible("Name that slice")
+}
+
+test "each block has a new order and new looks, on a second try and after a reload" {
+  tab = open_tab("/")
+  tab.click("5 settings")
+  var blocks = [play_block(tab, five_dial, all_right)].list()
+  tab.click("Try again")
+  blocks.push(play_block(tab, five_dial, all_right))
+  tab.reload()
+  tab.click("5 settings")
+  tab.click("Try again")
+  blocks.push(play_block(tab, five_dial, all_right))
+
+  expect Set.of(blocks.map(seen => seen.map(slice => slice.thickness))).size == 3
+  expect Set.of(blocks.map(seen => seen.map(slice => slice.length))).size == 3
+  expect Set.of(blocks.map(seen => seen.map(slice => slice.across))).size == 3
+}
+
+test "a block that's stopped isn't dealt again, so peeking at its first slice is no help" {
+  tab = in_a_block()
+  var firsts = List<Seen>()
+  for _ in 0..8 {
+    firsts.extend(slices_on_paper(tab))
+    tab.click("Stop")
+    start_block(tab)
+  }
+
+  expect Set.of(firsts.map(slice => slice.thickness)).size > 1
+  expect Set.of(firsts.map(slice => (slice.length, slice.across))).size == 8
 }
 
 test "the setting is hidden until she calls, and then it's shown with the slice" {
