@@ -1,9 +1,7 @@
 // Where she is in the shift, and what's on the counter. None of this outlasts a reload.
 import ./progress
-import ./rules/block { Slice }
-import ./rules/chance { new_seed }
 import ./rules/dial { Dial, Setting }
-import ./rules/look { Look }
+import ./rules/sample { Sample }
 import ./rules/shift { Outcome, Round, Shift }
 
 // The stages are the tickets along the top of the page. The cue's round is whichever she picks.
@@ -27,9 +25,6 @@ pub fn Stage.is_done(self, shift: Shift) -> Bool {
     else => @round is some(round) and shift.outcome(round) is not none
   }
 }
-
-// A slice that's cut on request in a lesson.
-pub data Sample { dial: Dial, setting: Setting, slice: Slice, seed: Int }
 
 pub var stage = where_she_left_off()
 var cue_round = Round.stripes
@@ -81,11 +76,8 @@ pub fn study_again() {
 }
 
 pub fn cut_sample(setting: Setting) {
-  if @dial is some(dial) and setting <= dial.size() {
-    seed = new_seed()
-    look = Look.by_chance(seed, 0).with_cue(@round?.cue, setting)
-    slice = Slice { thickness: dial.thickness(setting), look }
-    @last_sample = Sample { dial, setting, slice, seed }
+  if @dial is some(dial) and Sample.cut(dial, @round?.cue, setting) is some(sample) {
+    @last_sample = sample
   }
 }
 

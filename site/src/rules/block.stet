@@ -2,7 +2,7 @@
 import random
 import ./confusions { Answer, Confusions }
 import ./dial { Dial, Setting, Thickness }
-import ./look { Cue, Look }
+import ./look { Cue, Look, are_alike_but_for, level_of }
 
 // How many times each setting is cut in a block.
 pub const repeats = 4
@@ -94,6 +94,15 @@ pub proof fn looks_never_hint(a: Block, b: Block, turn: Size) {
   claim a.cue == :length or first.length == second.length
   claim a.cue == :stripes or first.stripes == second.stripes
   claim first.down == second.down and first.ripple == second.ripple
+  claim are_alike_but_for(a.cue, first, second)
+}
+
+// A block's slices rank in the cue's feature as their settings' levels do.
+pub proof fn slices_show_their_cue(block: Block, cue: Cue, a: Size, b: Size) {
+  require block.cue == cue and a < block.size() and b < block.size()
+
+  claim (block.slice(a).look.feature(cue) < block.slice(b).look.feature(cue))
+    == (level_of(block.order[a]) < level_of(block.order[b]))
 }
 
 // Whatever is called, every row of a finished block's table has the same total.

@@ -45,6 +45,24 @@ pub fn Look.with_cue(self, cue: Cue?, setting: Setting) -> Look {
   }
 }
 
+pub spec fn Look.feature(self, cue: Cue) -> Int {
+  match cue {
+    :stripes => @stripes
+    :length => @length
+    :position => @across
+  }
+}
+
+// This compares whole looks, so it also covers a feature that's added later.
+pub spec fn are_alike_but_for(cue: Cue?, a: Look, b: Look) -> Bool {
+  match cue {
+    none => a == b
+    some(:stripes) => a == Look { ..b, stripes: a.stripes }
+    some(:length) => a == Look { ..b, length: a.length }
+    some(:position) => a == Look { ..b, across: a.across }
+  }
+}
+
 // An announced cue is worth having: it never looks the same for two neighbors.
 pub proof fn cue_separates_neighbors(a: Look, b: Look, setting: Setting, next: Setting) {
   require next == setting + 1

@@ -29,14 +29,14 @@ pub view Lesson(round: Round, dial: Dial) {
     <div class="stage">
       if counter.sample is some(sample) {
         <Paper description="One slice, cut at setting {sample.setting}">
-          <Rasher key={sample.seed} slice={sample.slice}/>
-          <Sticker slice={sample.slice} setting={sample.setting}/>
+          <Rasher key={sample.seed} slice={sample.slice()}/>
+          <Sticker slice={sample.slice()} setting={sample.setting}/>
         </Paper>
         <p class="caption" role="status">
           <span>
             "This is "
             <strong>"setting {sample.setting}"</strong>
-            ", at {millimeters(sample.slice.thickness)}."
+            ", at {millimeters(sample.slice().thickness)}."
           </span>
           <button class="link" on.click={counter.show_lineup()}>"Show them all"</button>
         </p>

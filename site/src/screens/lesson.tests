@@ -1,5 +1,5 @@
-import test_tabs { css, open_tab }
-import ../apprentice { slices_on_paper }
+import test_tabs { BrowserTab, css, open_tab }
+import ../apprentice { Seen, after_nine, blurred_nine, slices_on_paper }
 
 with test_tabs
 
@@ -39,4 +39,45 @@ test "a sample doesn't follow her to another dial" {
   tab.click("Cut 2")
   tab.click("7 settings")
   expect slices_on_paper(tab).size == 7
+}
+
+// The features that stay the same when one setting is cut again and again.
+fn fixed_features(tab: BrowserTab, setting: Int) -> List<Text> {
+  var seen = List<Seen>()
+  for _ in 0..12 {
+    tab.press("{setting}")
+    seen.extend(slices_on_paper(tab))
+  }
+
+  features = [
+    ("Stripes", seen.map(slice => slice.stripes)),
+    ("Length", seen.map(slice => slice.length)),
+    ("Position", seen.map(slice => slice.across)),
+  ]
+  features.filter(((_, values)) => values.min() == values.max()).map(((name, _)) => name)
+}
+
+test "a sample's looks change each time that it's cut, apart from the cue that's announced" {
+  set_time_limit(2m)
+  tab = after_nine(blurred_nine)
+  for name in ["Stripes", "Length", "Position"] {
+    tab.click("Second cue")
+    tab.click(name)
+    expect tab.has_text(css(".announcement strong"), name) and fixed_features(tab, 5) == [name]
+  }
+
+  // The last cue that she chose doesn't follow her to a lesson that has none.
+  for ticket in ["5 settings", "Your dial"] {
+    tab.click(ticket)
+    expect fixed_features(tab, 5).is_empty()
+  }
+}
+
+test "a sample with one cue isn't left on the paper under another's announcement" {
+  tab = after_nine(blurred_nine)
+  tab.click("Second cue")
+  tab.press("2")
+  expect slices_on_paper(tab).size == 1
+  tab.click("Length")
+  expect slices_on_paper(tab).size == 9
 }
