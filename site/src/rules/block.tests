@@ -24,6 +24,21 @@ test "any setting may come first, and about as often as any other" {
   expect firsts.all(count => 250 < count < 350)
 }
 
+test "no turn favors a setting, and a slice repeats the last one only as often as chance says" {
+  var times = List.filled(12, List.filled(3, 0)), repeated = 0
+  for seed in 0..900 {
+    order = Block.deal(Dial.house(3), none, seed, 0).order
+    for turn, setting in order {
+      times[turn][setting - 1] += 1
+      repeated += Int(turn > 0 and order[turn - 1] == setting)
+    }
+  }
+
+  // A fair shuffle has three repeats in a block. Both limits are about four standard errors.
+  expect times.all(counts => counts.all(count => 243 < count < 357))
+  expect 2_530 < repeated < 2_870
+}
+
 test "thin and thick slices are as long as each other, and lie in the same places" {
   var thin = List<Look>(), thick = List<Look>()
   for seed in 0..500 {
