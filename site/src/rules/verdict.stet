@@ -19,6 +19,9 @@ pub fn judge(plain: Score, cued: Score) -> Verdict {
   claim if cued >= plain + 9 { result == :helped }
   claim if cued <= plain - 9 { result == :hurt }
 
+  // She's only told that she was too good to gain if there were fewer than four slices to gain.
+  claim (result == :no_room) == (plain > full_block - 4 and result != :hurt)
+
   if is_beyond_luck(plain, cued) {
     return if cued > plain { :helped } else { :hurt }
   }
