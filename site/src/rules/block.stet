@@ -1,6 +1,6 @@
 // A block is a shuffled run of slices from one dial, which are called one at a time.
 import random
-import ./confusions { Answer, Confusions }
+import ./confusions { Answer, Confusions, box_counts_answers }
 import ./dial { Dial, Setting, Thickness }
 import ./look { Cue, Look, are_alike_but_for, level_of }
 
@@ -110,7 +110,9 @@ pub proof fn finished_rows_are_equal(block: Block, setting: Setting) {
   require block.is_finished() and setting <= block.dial.size()
 
   claim block.table.times_cut(setting) == repeats
+  claim block.table.box_sum(setting, setting, 1, block.table.size) == repeats
 
+  box_counts_answers(block.table, setting, setting, 1, block.table.size)
   counts_cuts(block.table.answers, setting)
 }
 
