@@ -109,19 +109,11 @@ pub proof fn perfect_calls_keep_all_apart(table: Confusions) {
 
   claim finest_split(table).size == table.size
 
+  // The split with each setting by itself is a clear one.
   spec singles =
     range_list(1, table.size + 1).map(setting => Group { first: setting, last: setting })
-  prove every group in singles { group.is_kept_apart(table) } by {
-    count_same(
-      table.answers,
-      answer => group.has(answer.cut),
-      answer => group.has(answer.cut) and group.has(answer.called),
-    )
-  }
-
+  prove every group in singles { group.is_kept_apart(table) }
   prove is_clear_split(singles, table, table.size)
-  spec split = finest_split(table)
-  prove every i in 0..split.size { split[i].first > i }
 }
 
 // Nor can she score by pressing one key all the way through.
