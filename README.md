@@ -18,18 +18,24 @@ It's written in Stet, whose pages are experimental. It has been tried only in Ch
 
 ## The rules, and how each is checked
 
-The proofs are about the code in site/src/rules. No proof says what's drawn, so page tests play whole blocks by measuring the slices in the SVG, and read back the tables, charts and receipt.
+The proofs are about the code in site/src/rules, and cover the calls that return. No proof says what's drawn, how long it stays, or which key makes which call. So page tests play whole blocks by measuring the slices in the SVG, and read back the tables, charts and receipt.
 
 | Rule | Proved | Only tested |
 |-|-|-|
-| Every setting appears equally often in a block | A block has each setting four times, and nothing else. A block can't be scored until it's finished, and then every row of its table adds up to four. | That the order is well shuffled. |
-| Each answer adds to exactly one cell | A call adds one to the cell for the slice that was due and the number that was called, and changes no other. It's refused only if that number isn't on the dial or the block is over, and then nothing changes. | That a double click, a held key or a press between slices makes no extra call. |
-| The proposed dial merges only neighbors | Its groups are unbroken runs that cover the old dial in order. It's always smaller, it runs from thin to thick, and each new thickness lies within its group's range. If you kept from 2 to 8 groups apart, it has that many settings, and each is a group that you kept apart. | That each new thickness is the middle of its group, and which groups are chosen in a tie or at a score of 1 or 9. |
-| Position and length never hint at thickness, unless announced | Change a block's dial and its order, and each slice still has the same position, length, stripes and curl, apart from the one feature that's the block's cue. A cue never looks the same for two neighbors. | That the cue that's announced is the one in use, and that the other features vary. That the order and the looks get separate random seeds is one line in run.stet, which no check covers. |
-| Your score is the most groups that you kept apart | Every group that's counted passes the test below, and no split into more groups would. | That test itself: counting the calls that land in a group, and the three-in-four threshold. |
-| A cue's verdict follows the scores | "Helped" or "hurt" needs a gap of at least 4 slices in that direction, and a gap of 9 always gets one. | The exact threshold, which is compared with the textbook formula for every pair of scores. |
+| Every setting appears equally often in a block | A block has each setting four times, and nothing else. A block can't be scored until it's finished, and then every row of its table adds up to four. | That the shuffle favors no setting at any turn. |
+| Each answer adds to exactly one cell | A call adds one to the cell for the slice that's on the paper and the number that was called, and changes no other. It counts exactly when a slice is waiting and that number is on the dial, and otherwise nothing changes. | That the page draws that slice, and that a double click or a held key makes no extra call. |
+| The paper is bare between two slices | No step of a block goes from one slice straight to another. A slice stays while it's marked, and is then cleared, unless it's the last. | That the page waits 400 ms at the bare paper, and that no words and no table give a waiting slice away. |
+| The proposed dial merges only neighbors | It comes from your latest block on the nine with no cue. Its groups are unbroken runs that cover the old dial in order. It's always smaller, it runs from thin to thick, and each new thickness is midway between its group's ends. If you kept from 2 to 8 groups apart, it has that many settings, and each is a group that you kept apart. At a score of 1 it has two, and at 9 it has eight. | Which groups are chosen in a tie, or at a score of 1 or 9. That's compared with a model that tries every split. |
+| Position and length never hint at thickness, unless announced | Each block makes two new random draws, of which one alone sets its order, and the other alone its chance looks. A lesson's single slice makes a draw of its own. Change a slice's dial and setting, in a block or a lesson, and its look stays the same, apart from the one feature that's the cue. A block has its round's cue. That feature follows the setting's level, and never looks the same for two neighbors. | That the cue that's announced is the one in use, and that a lesson passes on its own cue. That the other features vary, and that the page starts a new block each time. That the drawing adds no hint of its own. |
+| Your score is the most groups that you kept apart | A group is kept apart exactly when the cells in its box add up to at least three quarters of its rows. Every group that's counted passes that test, and no split into more groups would. A perfect block keeps every setting apart, and pressing one key throughout scores 1. The number named exactly is the sum of the diagonal. | That blind guessing seldom scores more than 1, and that the receipt picks the right figures. |
+| A score goes with the dial that it was earned on | A block is recorded exactly when it's finished and has its round's dial and cue. It replaces that round's score and keeps every other, except that a block on the nine drops your own dial's score exactly when it changes that dial. Starting from a new shift, no change leaves a score beside another dial. | Saving and reloading, and two tabs that play at once. |
+| A cue's verdict follows the scores | "Helped" or "hurt" needs a gap of at least 4 slices in that direction, and a gap of 9 always gets one. You're only told that there was no room to gain if you'd already named at least 33 of the 36. | The exact threshold, which is compared with the textbook formula for every pair of scores. That the page compares the right two blocks. |
 
-It's also proved, on Stet's experimental model of a page, that the function that erases a shift is called only after a yes in a dialog.
+It's also proved, on Stet's experimental model of a page, that the function that erases a shift is called only after a yes in a dialog. The compiler checks that only that function and the two that record a result can save, that the page's code never uses the network, and that only rules/play can deal a block.
+
+**Checked at run time.** A saved shift is checked as it's read: its dials must rise, and its tables must be whole, with equal rows. If it fails, you get a new shift.
+
+**Not checked.** The browser's random draws are taken to be unpredictable. A save that was edited by hand can pair a score with another dial than its round's. If two tabs save within a few milliseconds of each other, one result can be lost, since a browser has no lock on that storage.
 
 ## Choices where the brief is silent
 
@@ -47,8 +53,8 @@ It's also proved, on Stet's experimental model of a page, that the function that
 
 | In site/src | What it has |
 |-|-|
-| rules/ | Dials, blocks, tables, groups, the proposal and the verdict, with their claims. There are no vars or views here |
-| counter, run, warm_up, progress, commands | The state: where you are, the block in play, the warm-up, what's saved, and the keys |
+| rules/ | Dials, blocks and their steps, samples, tables, groups, the proposal and the verdict, with their claims. There are no vars or views here |
+| counter, run, warm_up, progress, commands | The state: where you are, the block in play and its pace, the warm-up, what's saved, and the keys |
 | screens/ | A view for each screen, with its page tests |
 | drawings/ | The bacon, the paper, the slicer and the charts, in SVG |
 

@@ -140,7 +140,7 @@ pub fn Shift.record(edit self, round: Round, block: Block) -> Bool {
     }
   }
 
-  // She never loses a score on a dial that's still hers.
+  // A block never costs her another round's score on a dial that's still hers.
   claim every other: Round {
     if old @outcome(other) is some(earned) and other != round and @dial_for(other) == earned.dial {
       @outcome(other) == earned
