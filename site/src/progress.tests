@@ -1,5 +1,5 @@
-import test_tabs { BrowserTab, open_tab }
-import ./apprentice { all_right, five_dial, play_block, three_dial }
+import test_tabs { BrowserTab, css, open_tab }
+import ./apprentice { all_right, five_dial, play_block, play_warm_up, three_dial }
 
 with test_tabs
 
@@ -21,4 +21,51 @@ test "she's warned of every block that isn't saved, and not just the first" {
   tab.click("5 settings")
   play_block(tab, five_dial, all_right)
   expect is_warned(tab)
+}
+
+type Step = warm_up | block | block_in_another_tab | new_shift | make_room
+
+fn take_step(tab: BrowserTab, step: Step) {
+  match step {
+    :warm_up => {
+      tab.click("Warm-up")
+      if tab.is_visible("Try again") { tab.click("Try again") }
+      play_warm_up(tab)
+    }
+    :block => play_three(tab, ["1111", "2222", "3332"])
+    :block_in_another_tab => play_three(open_tab("/"), ["1111", "1111", "1111"])
+    :new_shift => {
+      tab.click("Receipt")
+      if not tab.is_visible("New shift") { return }
+      tab.click("New shift")
+      tab.click("Erase them")
+    }
+    :make_room => tab.set_storage_full(false)
+  }
+}
+
+fn play_three(tab: BrowserTab, rows: [Str]) {
+  tab.click("3 settings")
+  if tab.is_visible("Try again") { tab.click("Try again") }
+  play_block(tab, three_dial, rows)
+}
+
+// The tickets that are ticked, and the receipt's figures.
+fn results(tab: BrowserTab) -> List<Text> {
+  tab.click("Receipt")
+  tab.texts(css("[role=tab]:has(.done), .overview td, .slip dd"))
+}
+
+test "unless she's being warned, her next visit has the results that she sees now" {
+  set_time_limit(2m)
+  tab = open_tab("/")
+  was_full = each(true, false)
+  tab.set_storage_full(was_full)
+  play_three(tab, all_right)
+
+  for step in [each(Step.all), each(Step.all), :warm_up] {
+    tidy_up(tab)
+    take_step(tab, step)
+    if is_warned(tab) { expect was_full } else { expect results(tab) == results(open_tab("/")) }
+  }
 }
