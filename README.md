@@ -8,7 +8,7 @@ Telling two slices of bacon apart is easy, but naming one alone is surprisingly 
 4. **Try your own dial,** which merges the neighbors that you couldn't hold.
 5. **Add a second cue** (stripes, length or position) and see whether it helps. Then take your receipt.
 
-Finished blocks are saved in your browser, and nothing is sent anywhere.
+Finished blocks are saved in your browser, and nothing is sent anywhere. If the browser won't save them, you can keep playing, and a warning shows between blocks until a save works.
 
 It's written in Stet, whose pages are experimental. It has been tried only in Chromium.
 

@@ -43,6 +43,8 @@ view Page() {
         <p class="muted wide-only">"How many thicknesses can you hold in your head?"</p>
       </header>
       <Tickets/>
+      // During a block, a phone's keys need the room.
+      if progress.is_unsaved and run.current is none { <UnsavedWarning/> }
       <main>
         <tabs.Panel id="stages"><Screen/></tabs.Panel>
       </main>
@@ -71,6 +73,13 @@ view Tickets() {
       {stage.label}
     }
   </tabs.Tabs>
+}
+
+view UnsavedWarning() {
+  <p class="alert warning" role="alert">
+    "Your latest changes couldn't be saved in this browser. You can keep playing, but they'll be "
+    "lost when you reload or close the page."
+  </p>
 }
 
 view Screen() {

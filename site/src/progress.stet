@@ -4,9 +4,11 @@ import ./rules/block { Block }
 import ./rules/pairs { PairsRight }
 import ./rules/shift { Round, Shift }
 
-live saved_shift = storage.slot("shift", Shift())
+// The slot's own notice stays away once it's dismissed, so the page draws a warning that can't be.
+live saved_shift = storage.slot("shift", Shift(), shows_notice: false)
 
 pub live shift = @saved_shift.value
+pub live is_unsaved = @saved_shift.has_failed
 
 pub fn record_warm_up(right: PairsRight) { @saved_shift.change(it => it.record_warm_up(right)) }
 

@@ -23,6 +23,19 @@ test "she's warned of every block that isn't saved, and not just the first" {
   expect is_warned(tab)
 }
 
+test "the warning goes once a save works, and that save has the earlier block too" {
+  tab = open_tab("/")
+  tab.set_storage_full(true)
+  play_three(tab, all_right)
+  tab.set_storage_full(false)
+  expect is_warned(tab)
+
+  take_step(tab, :warm_up)
+  expect not is_warned(tab)
+  tab.reload()
+  expect tab.texts(css("[role=tab]:has(.done)")) == ["Warm-up", "3 settings"]
+}
+
 type Step = warm_up | block | block_in_another_tab | new_shift | make_room
 
 fn take_step(tab: BrowserTab, step: Step) {
