@@ -1,6 +1,6 @@
 import test_tabs { BrowserTab, css, open_tab }
 import ../apprentice {
-  after_nine, all_right, blurred_dial, blurred_nine, nine_dial, play_block, play_warm_up,
+  after_nine, all_right, blurred_dial, blurred_nine, five_dial, nine_dial, play_block, play_warm_up,
   three_dial,
 }
 
@@ -57,6 +57,17 @@ test "the table, the stacks and the receipt all show the shift that she played" 
 
     Adding stripes: helped
     """
+}
+
+test "a worse second try isn't called her best" {
+  tab = open_tab("/")
+  tab.click("5 settings")
+  play_block(tab, five_dial, all_right)
+  tab.click("Try again")
+  play_block(tab, five_dial, ["1122", "1122", "4444", "3355", "4455"])
+  tab.click("Receipt")
+  expect tab.is_visible("You held 2 thicknesses in your head")
+  expect not tab.has_text(css(".overview"), "your best")
 }
 
 test "before any block, the receipt says what to do" {
