@@ -1,8 +1,12 @@
-import test_tabs { BrowserTab, css, open_tab }
+import json
+import test_tabs { BrowserTab, css, open_blank_tab, open_tab }
 import ../apprentice {
   after_nine, all_right, blurred_dial, blurred_nine, five_dial, nine_dial, play_block, play_warm_up,
   three_dial,
 }
+import ../rules/dial { Setting }
+import ../rules/helpers { played }
+import ../rules/shift { Round, Shift }
 
 with test_tabs
 
@@ -68,6 +72,40 @@ test "a worse second try isn't called her best" {
   tab.click("Receipt")
   expect tab.is_visible("You held 2 thicknesses in your head")
   expect not tab.has_text(css(".overview"), "your best")
+}
+
+// Each block is a round, and how many settings she can hold while she plays it.
+type History = List<(Round, Setting)> where it.size <= 12
+
+test "after any blocks, the receipt's figure is what it says that it is" (history: History) {
+  set_time_limit(2m)
+  var shift = Shift(), latest = Map<Round, Int>(), best_ever = 0
+  for (round, held) in history {
+    dial = shift.dial_for(round) else continue
+    own_dial = shift.dial_for(:own)
+
+    // She gives every setting from `held` upward the same number, and names the rest exactly.
+    calls = List.filled_by(dial.size(), i => "{min(i + 1, held)}").join("")
+    expect shift.record(round, played(dial, calls, cue: round.cue))
+    if round.cue is not none { continue }
+
+    latest[round] = min(held, dial.size())
+    best_ever = max(best_ever, min(held, dial.size()))
+    if shift.dial_for(:own) != own_dial { latest.swap_remove(:own) }
+  }
+
+  most = latest.values().max() else return
+  tab = open_blank_tab()
+  tab.store(:local, "shift", json.encode(shift))
+  tab.visit("/")
+  tab.click("Receipt")
+  expect tab.is_visible(headline(most))
+  expect tab.texts(css(".slip dl:first-of-type dd")).last() == "{most}"
+
+  // If she has done better than that, she's told why it doesn't count.
+  if best_ever > most {
+    expect tab.has_text(css(".overview"), "latest") and not tab.has_text(css(".overview"), "best")
+  }
 }
 
 test "before any block, the receipt says what to do" {
