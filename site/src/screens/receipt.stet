@@ -19,9 +19,9 @@ pub view Receipt() {
         <h2 id="heading" tabindex="-1">{headline(most)}</h2>
         <p>
           if progress.shift.outcome(:nine) is none {
-            "That's your best so far, and you haven't tried the full dial yet. "
+            "That counts your latest block in each round. You haven't tried the full dial yet. "
           } else {
-            "That's your best with no second cue. "
+            "That counts your latest block in each round with no second cue. "
           }
           "In 1956, George Miller noticed that people can name only a handful of steps along any "
           "one scale, however many they can tell apart. He called it “the magical number seven”."
