@@ -74,6 +74,16 @@ test "a worse second try isn't called her best" {
   expect not tab.has_text(css(".overview"), "your best")
 }
 
+test "nor is a worse second try on the full dial" {
+  set_time_limit(2m)
+  tab = after_nine(blurred_nine)
+  tab.click("Try again")
+  play_block(tab, nine_dial, List.filled(9, "1111"))
+  tab.click("Receipt")
+  expect tab.is_visible("No two thicknesses stayed apart")
+  expect tab.has_text(css(".overview"), "your latest block in each round with no second cue")
+}
+
 // Each block is a round, and how many settings she can hold while she plays it.
 type History = List<(Round, Setting)> where it.size <= 12
 
