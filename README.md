@@ -8,13 +8,21 @@ Telling two slices of bacon apart is easy, but naming one alone is surprisingly 
 4. **Try your own dial,** which merges the neighbors that you couldn't hold.
 5. **Add a second cue** (stripes, length or position) and see whether it helps. Then take your receipt.
 
-Finished blocks are saved in your browser, and nothing is sent anywhere. If the browser won't save them, you can keep playing, and a warning shows between blocks until a save works.
+Finished blocks are saved in your browser, and nothing is sent anywhere. If the browser won't save them, you can keep playing, and a warning shows between blocks until a save works. If another tab saves meanwhile, this one can't save again until it's reloaded.
 
 It's written in Stet, whose pages are experimental. It has been tried only in Chromium.
 
     stet run --watch                                           # serves it on port 8080
     stet prove --thorough && stet test --thorough --scripts    # checks it
     stet release                                               # writes the site to site/dist
+
+## Open questions for the owner
+
+1. **Should every setting in a group have to pass?** Today only the group's total counts. Call each of the nine one too high, and you're told that you kept 1–4, 5–8 and 9 apart, though you called every 8 and every 9 "9". Your own dial then splits those two. In simulated players, two neighbors with identical rows were split in at most about 1 block in 100. A stricter rule would stop that, and lower some honest scores.
+2. **Should a cue keep the verdict that it first got?** Today it's always compared with your latest block on the nine. Go from 16 right to 27 with stripes, and they "helped". Replay the nine and get 36, and the same block "hurt", with no word about practice. The alternative is to save the plain score with each cue's block.
+3. **Should the receipt count your best block, or your latest?** Today it's the latest in each round, so a worse try lowers the headline. Keeping the best would reward luck: blind guessing scores 2 or more about one time in ten on three settings, and one in seventy on nine.
+4. **Is a lesson's lineup an exception to "position never hints at thickness"?** It's numbered from thin to thick, and position isn't announced as a cue there. The alternative is to shuffle it.
+5. **Does a phone held sideways matter?** A block then opens with its keys below the screen, and you have to scroll to them. Fitting both would need smaller slices.
 
 ## The rules, and how each is checked
 
@@ -26,26 +34,26 @@ The proofs are about the code in site/src/rules, and cover the calls that return
 | Each answer adds to exactly one cell | A call adds one to the cell for the slice that's on the paper and the number that was called, and changes no other. It counts exactly when a slice is waiting and that number is on the dial, and otherwise nothing changes. | That the page draws that slice, and that a double click or a held key makes no extra call. |
 | The paper is bare between two slices | No step of a block goes from one slice straight to another. A slice stays while it's marked, and is then cleared, unless it's the last. | That the page waits 400 ms at the bare paper, and that no words and no table give a waiting slice away. |
 | The proposed dial merges only neighbors | It comes from your latest block on the nine with no cue. Its groups are unbroken runs that cover the old dial in order. It's always smaller, it runs from thin to thick, and each new thickness is midway between its group's ends. If you kept from 2 to 8 groups apart, it has that many settings, and each is a group that you kept apart. At a score of 1 it has two, and at 9 it has eight. | Which groups are chosen in a tie, or at a score of 1 or 9. That's compared with a model that tries every split. |
-| Position and length never hint at thickness, unless announced | Each block makes two new random draws, of which one alone sets its order, and the other alone its chance looks. A lesson's single slice makes a draw of its own. Change a slice's dial and setting, in a block or a lesson, and its look stays the same, apart from the one feature that's the cue. A block has its round's cue. That feature follows the setting's level, and never looks the same for two neighbors. | That the cue that's announced is the one in use, and that a lesson passes on its own cue. That the other features vary, and that the page starts a new block each time. That the drawing adds no hint of its own. |
-| Your score is the most groups that you kept apart | A group is kept apart exactly when the cells in its box add up to at least three quarters of its rows. Every group that's counted passes that test, and no split into more groups would. A perfect block keeps every setting apart, and pressing one key throughout scores 1. The number named exactly is the sum of the diagonal. | That blind guessing seldom scores more than 1, and that the receipt picks the right figures. |
-| A score goes with the dial that it was earned on | A block is recorded exactly when it's finished and has its round's dial and cue. It replaces that round's score and keeps every other, except that a block on the nine drops your own dial's score exactly when it changes that dial. Starting from a new shift, no change leaves a score beside another dial. | Saving and reloading, and two tabs that play at once. |
+| Position and length never hint at thickness, unless announced | Each block makes two new random draws, of which one alone sets its order, and the other alone its chance looks. A lesson's single slice makes a draw of its own. Change a slice's dial and setting, in a block or a lesson, and its look stays the same, apart from the one feature that's the cue. A block has its round's cue. That feature has three levels, which go round in turn, so two neighbors never share one. | That the cue that's announced is the one in use, and that a lesson passes on its own cue. That the other features vary, and that the page starts a new block each time. That the drawing adds no hint of its own. |
+| Your score is the most groups that you kept apart | A group is kept apart exactly when the cells in its box add up to at least three quarters of its rows. Every group that's counted passes that test, and no split into more groups would. A perfect block keeps every setting apart, and pressing one key throughout scores 1. The number named exactly is the sum of the diagonal. | That blind guessing on the nine seldom scores more than 1, and that the receipt picks the right figures. |
+| A score goes with the dial that it was earned on | A block is recorded exactly when it's finished and has its round's dial and cue. It replaces that round's score and keeps every other, except that a block on the nine drops your own dial's score exactly when it changes that dial. Starting from a new shift, no change leaves a score beside another dial. | Saving and reloading, the warning when a save fails, and two tabs that play at once. |
 | A cue's verdict follows the scores | "Helped" or "hurt" needs a gap of at least 4 slices in that direction, and a gap of 9 always gets one. You're only told that there was no room to gain if you'd already named at least 33 of the 36. | The exact threshold, which is compared with the textbook formula for every pair of scores. That the page compares the right two blocks. |
 
 It's also proved, on Stet's experimental model of a page, that the function that erases a shift is called only after a yes in a dialog. The compiler checks that only that function and the two that record a result can save, that the page's code never uses the network, and that only rules/play can deal a block.
 
-**Checked at run time.** A saved shift is checked as it's read: its dials must rise, and its tables must be whole, with equal rows. If it fails, you get a new shift.
+**Checked at run time.** A saved shift is checked as it's read: its dials must rise, and its tables must be whole, with equal rows. If it fails, you get a new shift, with no message. The old text is kept under the key `shift.unread`.
 
-**Not checked.** The browser's random draws are taken to be unpredictable. A save that was edited by hand can pair a score with another dial than its round's. If two tabs save within a few milliseconds of each other, one result can be lost, since a browser has no lock on that storage.
+**Not checked.** The browser's random draws are taken to be unpredictable. A save that was edited by hand can pair a score with another dial than its round's. If two tabs save within a few milliseconds of each other, one result can be lost, since a browser has no lock on that storage. A browser that crashes can lose a result that it has only just saved.
 
 ## Choices where the brief is silent
 
 - **Kept apart.** A run of neighboring settings is kept apart if at least three of its slices in four were called within it. The usual measure, bits of information, flatters guesses in a block this short. Four slices a setting is still few, so a score can move from one try to the next. It's a game, and not a clinical test.
 - **The dials** all run from 1.6 to 6.4 mm in even steps. You may play them in any order, but your own dial and the cues wait for the nine.
 - **The proposal** is always smaller and always has at least two settings. If you keep all nine apart, only your closest pair is merged. If you keep none apart, you get a thin half and a thick half.
-- **A cue** is tried on the same nine settings, and counts as helping if it raises your exact calls by two standard errors. It's usually played later, so practice is mixed in with it, and the page says so.
+- **A cue** is tried on the same nine settings, and counts as helping if it raises your exact calls by two standard errors. It's usually played later, so practice is mixed in with it, and the page says so when the cue helped.
 - **Looks are left to chance,** and aren't balanced across settings. If each setting got each length exactly once, the lengths that you'd seen would hint at what's left.
 - **The table is hidden during a block,** since its row totals would show which settings are still to come.
-- **A lesson's lineup** is in order and numbered, so there position does go with thickness. Single slices, in lessons and in blocks, land anywhere.
+- **Single slices,** in lessons and in blocks, land anywhere unless position is the cue. A lesson's lineup is in order.
 - **A block that's stopped or reloaded is dropped.** A finished one replaces that round's last. If that changes your own dial, your score on the old one goes too, and a block on it that's under way in another tab isn't scored.
 - **The task is visual.** The controls work by keyboard and the results are text, but a slice's description can't give its thickness away.
 
