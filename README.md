@@ -16,13 +16,17 @@ It's written in Stet, whose pages are experimental. It has been tried only in Ch
     stet prove --thorough && stet test --thorough --scripts    # checks it
     stet release                                               # writes the site to site/dist
 
-## Open questions for the owner
+## What the owner has decided
 
-1. **Should every setting in a group have to pass?** Today only the group's total counts. Call each of the nine one too high, and you're told that you kept 1–4, 5–8 and 9 apart, though you called every 8 and every 9 "9". Your own dial then splits those two. In simulated players, two neighbors with identical rows were split in at most about 1 block in 100. A stricter rule would stop that, and lower some honest scores.
-2. **Should a cue keep the verdict that it first got?** Today it's always compared with your latest block on the nine. Go from 16 right to 27 with stripes, and they "helped". Replay the nine and get 36, and the same block "hurt", with no word about practice. The alternative is to save the plain score with each cue's block.
-3. **Should the receipt count your best block, or your latest?** Today it's the latest in each round, so a worse try lowers the headline. Keeping the best would reward luck: blind guessing scores 2 or more about one time in ten on three settings, and one in seventy on nine.
-4. **Is a lesson's lineup an exception to "position never hints at thickness"?** It's numbered from thin to thick, and position isn't announced as a cue there. The alternative is to shuffle it.
-5. **Does a phone held sideways matter?** A block then opens with its keys below the screen, and you have to scroll to them. Fitting both would need smaller slices.
+1. **Every setting in a group has to pass.** A run of neighbors is kept apart if at least three of its slices in four were called within it, and so were at least half of each setting's own. Exactly half is enough. So calling each of the nine one too high scores 1, and a border can still fall between two neighbors that were each called half and half.
+2. **A cue keeps the verdict that it first got.** It's judged against the block on the nine that was your latest when the cue's block finished, and keeps both figures until you replay that cue. If your latest figure on the nine is different, the cue's results say so. The receipt gives both, as in "helped (16 to 27)".
+3. **The receipt counts each round's latest block,** and not its best, so a worse try lowers the headline.
+4. **A lesson's lineup is in order,** and the words with it announce that it runs from thin to thick.
+5. **A phone held sideways matters.** At 844 by 390 and 667 by 375, the paper, the prompt and every key are in view together, all through a block and the warm-up. Slices are smaller there, but in any one window a thickness is the same size in a lesson and in its block.
+6. **A shift that an earlier page saved still opens,** and its tables are scored by today's rule. If that changes your own dial, your score on the old one is dropped. A cue that was saved without its plain figure is judged against the nine in that save, and keeps that from then on.
+7. **If a saved shift can't be read, you're told so,** and that this is a new one. Its text is kept.
+
+The owner accepts the limits for saves edited by hand, two tabs and a crash, which are under "Not checked" below.
 
 ## The rules, and how each is checked
 
