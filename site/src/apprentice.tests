@@ -78,6 +78,11 @@ pub const blurred_nine: List<Text> = [
 
 pub const blurred_dial = [16, 22, 31, 43, 58]
 
+// She calls every slice one too high, and 9 as "9".
+pub const one_too_high: List<Text> = [
+  "2222", "3333", "4444", "5555", "6666", "7777", "8888", "9999", "9999",
+]
+
 pub fn after_nine(rows: [Str]) -> BrowserTab {
   tab = open_tab("/")
   tab.click("9 settings")

@@ -1,5 +1,8 @@
 import test_tabs { BrowserTab, css, open_tab, wait }
-import ../apprentice { five_dial, play_block, start_block, table_rows, three_dial }
+import ../apprentice {
+  after_nine, five_dial, one_too_high, play_block, slices_on_paper, start_block, table_rows,
+  three_dial,
+}
 
 with test_tabs
 
@@ -30,6 +33,27 @@ test "the table has each answer in its cell, and a box round each group" {
   tab.hover(css("tbody tr:nth-child(3) td:nth-child(5) .count"))
   wait(1s)
   expect tab.is_visible("You called setting 3 “4” 2 times")
+}
+
+test "calling every slice one too high keeps nothing apart" {
+  tab = after_nine(one_too_high)
+  expect tab.texts(css(".groups strong")) == ["1–9"]
+  expect tab.texts(css(".groups small")) == ["36 of 36"] and tab.count(css(".box")) == 1
+  expect tab.is_visible("They all ran together")
+
+  tab.click("Your dial")
+  expect slices_on_paper(tab).map(slice => slice.thickness) == [28, 55]
+}
+
+test "a setting needs half of its own calls in its box, and exactly half is enough" {
+  (threes, boxes, counts) =
+    each(("3444", "1–4, 5", "16 of 16, 4 of 4"), ("3344", "1–3, 4, 5", "10 of 12, 4 of 4, 4 of 4"))
+  tab = open_tab("/")
+  tab.click("5 settings")
+  play_block(tab, five_dial, ["3333", "2222", threes, "4444", "5555"])
+  expect tab.texts(css(".groups strong")).join(", ") == boxes
+  expect tab.texts(css(".groups small")).join(", ") == counts
+  expect tab.is_visible("You kept {boxes.split(',').list().size} of 5 apart")
 }
 
 test "a perfect block and a hopeless one each say so" {
