@@ -57,6 +57,14 @@ pub fn finest_split(table: Confusions) -> List<Group> {
     if is_clear_split(other, table, table.size) { other.size <= result.size }
   }
 
+  // No setting is boxed in a group when most of its slices were called outside that group.
+  claim every group in result {
+    every setting in group.first..=group.last {
+      2 * table.answers.count(answer => answer.cut == setting and not group.has(answer.called))
+        <= table.times_cut(setting)
+    }
+  }
+
   finest_split_up_to(table, table.size) else [Group { first: 1, last: table.size }]
 }
 
@@ -101,6 +109,14 @@ fn finest_split_up_to(table: Confusions, last: Int) -> List<Group>? {
 
 fn merit(groups: [Group], table: Confusions) -> (Int, Int) {
   (groups.size, groups.sum(group => group.hits(table)))
+}
+
+// She's never told that she kept two settings apart if she mostly gave them the same number.
+pub proof fn one_name_means_one_group(table: Confusions, a: Setting, b: Setting, number: Setting) {
+  require 2 * table.cell(a, number) > table.times_cut(a)
+  require 2 * table.cell(b, number) > table.times_cut(b)
+
+  claim every group in finest_split(table) { group.has(a) == group.has(b) }
 }
 
 // She's never marked down for a block without a mistake.
