@@ -1,6 +1,6 @@
 // Reads a table of confusions: into how many runs of neighbors can the dial be split, so that she
 // keeps each run apart from the rest?
-import ./confusions { Confusions, box_counts_answers }
+import ./confusions { Answer, Confusions, box_counts_answers }
 import ./dial { Setting }
 
 // The settings from `first` to `last`, with none left out between them.
@@ -30,12 +30,44 @@ pub fn Group.hits(self, table: Confusions) -> Size {
   table.answers.count(answer => @has(answer.cut) and @has(answer.called))
 }
 
-// She keeps a group apart if at least three of its slices in four were called within it.
+// She keeps a group apart if at least three of its slices in four were called within it, and so
+// were at least half of each setting's own. Otherwise good settings could carry a bad one.
 pub fn Group.is_kept_apart(self, table: Confusions) -> Bool {
-  // There are at least three calls inside its box for each one outside.
-  claim result == (@hits(table) >= 3 * (@slices(table) - @hits(table)))
+  // There are at least three calls inside its box for each one outside, and every setting belongs.
+  claim result
+    == (@hits(table) >= 3 * (@slices(table) - @hits(table))
+      and every setting in @first..=@last { @holds(setting, table) })
 
   4 * @hits(table) >= 3 * @slices(table)
+    and every setting in @first..=@last { @holds(setting, table) }
+}
+
+// Whether at least half of the setting's slices were called within the group.
+fn Group.holds(self, setting: Setting, table: Confusions) -> Bool {
+  // The group's columns have at least half of the setting's whole row.
+  claim result
+    == (2 * table.box_sum(setting, setting, @first, @last)
+      >= table.box_sum(setting, setting, 1, table.size))
+  claim result == not @is_mostly_outside(setting, table)
+
+  proof box_counts_answers(table, setting, setting, @first, @last)
+  proof box_counts_answers(table, setting, setting, 1, table.size)
+  proof calls_are_in_or_out(table.answers, self, setting)
+  2 * table.answers.count(answer => answer.cut == setting and @has(answer.called))
+    >= table.times_cut(setting)
+}
+
+spec fn Group.is_mostly_outside(self, setting: Setting, table: Confusions) -> Bool {
+  2 * table.answers.count(answer => answer.cut == setting and not @has(answer.called))
+    > table.times_cut(setting)
+}
+
+proof fn calls_are_in_or_out(answers: [Answer], group: Group, setting: Setting) {
+  claim answers.count(answer => answer.cut == setting)
+    == answers.count(answer => answer.cut == setting and group.has(answer.called))
+      + answers.count(answer => answer.cut == setting and not group.has(answer.called))
+
+  if answers.size > 0 { calls_are_in_or_out(answers[1..], group, setting) }
 }
 
 // The groups cover the settings from 1 to `last` in order, with no gap and no overlap.
@@ -59,10 +91,7 @@ pub fn finest_split(table: Confusions) -> List<Group> {
 
   // No setting is boxed in a group when most of its slices were called outside that group.
   claim every group in result {
-    every setting in group.first..=group.last {
-      2 * table.answers.count(answer => answer.cut == setting and not group.has(answer.called))
-        <= table.times_cut(setting)
-    }
+    every setting in group.first..=group.last { not group.is_mostly_outside(setting, table) }
   }
 
   finest_split_up_to(table, table.size) else [Group { first: 1, last: table.size }]
@@ -117,6 +146,21 @@ pub proof fn one_name_means_one_group(table: Confusions, a: Setting, b: Setting,
   require 2 * table.cell(b, number) > table.times_cut(b)
 
   claim every group in finest_split(table) { group.has(a) == group.has(b) }
+
+  spec split = finest_split(table)
+  prove every group in split {
+    if group.has(a) { group.has(number) }
+  }
+
+  prove every group in split {
+    if group.has(b) { group.has(number) }
+  }
+
+  prove any group in split { group.has(a) }
+  prove any group in split { group.has(b) }
+  prove every j in 0..split.size {
+    every i in 0..j { split[i].last < split[j].first }
+  }
 }
 
 // She's never marked down for a block without a mistake.

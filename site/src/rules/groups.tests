@@ -11,6 +11,17 @@ test "three calls in four keep a setting apart, and two don't" {
   expect split_of(["1111", "2211", "3333"]) == "1–2 3"
 }
 
+test "good settings can't carry a weak one, at either end of a group or in its middle" {
+  expect split_of(["3333", "2222", "3444", "4444", "5555"]) == "1–4 5"
+  expect split_of(["1111", "2222", "2223", "4444", "3333"]) == "1 2–5"
+  expect split_of(["3333", "2444", "1111", "4444", "5555"]) == "1–4 5"
+}
+
+test "a border can fall between two neighbors that were each called half and half" {
+  expect split_of(["1111", "2233", "2233", "4444"]) == "1 2–3 4"
+  expect split_of(["2222", "2233", "2233", "3333"]) == "1–2 3–4"
+}
+
 test "someone who always calls the same number keeps nothing apart" {
   expect split_of(["2222", "2222", "2222", "2222", "2222"]) == "1–5"
 }

@@ -20,6 +20,13 @@ fn inside(grid: [List<Int>], span: Span) -> Int {
   grid[first..last + 1].sum(row => row[first..last + 1].sum())
 }
 
+// Each row has four calls. A span needs three in four of them all, and two from every row.
+fn passes(grid: [List<Int>], span: Span) -> Bool {
+  (first, last) = span
+  inside(grid, span) >= 3 * (last - first + 1)
+    and grid[first..last + 1].all(row => row[first..last + 1].sum() >= 2)
+}
+
 // Each bit of `cuts` says whether the dial is cut after that setting.
 fn spans_of(cuts: Int, size: Int) -> List<Span> {
   var spans = List<Span>(), first = 0
@@ -35,7 +42,7 @@ fn spans_of(cuts: Int, size: Int) -> List<Span> {
 // The most groups win, then the most calls inside them, and then the widest at the thick end.
 fn best_spans(grid: [List<Int>]) -> List<Span> {
   splits = List.filled_by(1 << (grid.size - 1), cuts => spans_of(cuts, grid.size))
-  clear = splits.filter(spans => spans.all(span => inside(grid, span) >= 3 * (span.1 - span.0 + 1)))
+  clear = splits.filter(spans => spans.all(span => passes(grid, span)))
   best = clear.max_by(
     spans => (
       spans.size,

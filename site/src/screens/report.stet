@@ -29,7 +29,7 @@ pub view Report(round: Round, outcome: Outcome) {
       </ul>
       <p class="muted">
         "Weak settings are boxed with their neighbors, until at least three calls in four land in "
-        "each box."
+        "each box, and so do at least half of the calls for each setting in it."
       </p>
     </div>
     <div class="stage sheet"><Matrix table={@table} groups={@groups}/></div>

@@ -54,6 +54,8 @@ test "a setting needs half of its own calls in its box, and exactly half is enou
   expect tab.texts(css(".groups strong")).join(", ") == boxes
   expect tab.texts(css(".groups small")).join(", ") == counts
   expect tab.is_visible("You kept {boxes.split(',').list().size} of 5 apart")
+  expect tab.has_text(css(".words"), "at least three calls in four land in each box")
+  expect tab.has_text(css(".words"), "at least half of the calls for each setting")
 }
 
 test "a perfect block and a hopeless one each say so" {
