@@ -1,5 +1,5 @@
 // Helpers for page tests. They know only what's drawn, as a person would.
-import test_tabs { BrowserTab, css, open_tab, wait }
+import test_tabs { BrowserTab, css, open_blank_tab, open_tab, wait }
 
 // A slice as it's measured from the drawing. Its thickness is in tenths of a millimeter.
 pub data Seen { thickness: Int, length: Int, across: Int, stripes: Int }
@@ -101,4 +101,17 @@ pub fn play_warm_up(tab: BrowserTab, mistakes: Int = 0) {
     tab.press(if (thicker_letter(tab) == "A") != is_wrong { "a" } else { "b" })
     wait(2s)
   }
+}
+
+pub fn open_saved(text: Str) -> BrowserTab {
+  tab = open_blank_tab()
+  tab.store(:local, "shift", text)
+  tab.visit("/")
+  tab
+}
+
+// The receipt's lines, as they're shown.
+pub fn receipt_lines(tab: BrowserTab) -> List<Text> {
+  tab.click("Receipt")
+  tab.texts(css(".slip dt, .slip dd")).chunks(2).map(line => line.join(": "))
 }

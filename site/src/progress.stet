@@ -5,7 +5,7 @@ import ./rules/pairs { PairsRight }
 import ./rules/shift { Round, Shift }
 
 // The slot's own notice stays away once it's dismissed, so the page draws a warning that can't be.
-live saved_shift = storage.slot("shift", Shift(), shows_notice: false)
+live saved_shift = storage.slot("shift", Shift(), from_text: Shift.from_saved, shows_notice: false)
 
 pub live shift = @saved_shift.value
 pub live is_unsaved = @saved_shift.has_failed

@@ -80,6 +80,33 @@ pub fn Shift.new() -> Shift {
   Shift { outcomes: Map() }
 }
 
+// Returns none if the text isn't a saved shift. The page that saved it may have proposed another
+// dial for the same table.
+pub fn Shift.from_saved(text: Str) -> Shift? {
+  claim (result is none) == (json.try_decode<Shift>(text) is none)
+
+  // Her score on her own dial is dropped exactly when that's no longer her dial, and nothing else
+  // is.
+  claim if json.try_decode<Shift>(text) is some(saved) and result is some(shift) {
+    shift.pairs_right == saved.pairs_right and every round: Round {
+      if round == :own and saved.outcome(:own)?.dial != saved.dial_for(:own) {
+        shift.outcome(round) is none
+      } else {
+        shift.outcome(round) == saved.outcome(round)
+      }
+    }
+  }
+
+  // Whatever the text says, she's never shown a score beside a new dial of her own.
+  claim if result is some(shift) and shift.outcome(:own) is some(own) {
+    shift.dial_for(:own) == own.dial
+  }
+
+  var shift = try json.try_decode<Shift>(text)
+  shift.drop_score_on_old_dial()
+  shift
+}
+
 pub fn Shift.outcome(self, round: Round) -> Outcome? { @outcomes.get(round) }
 
 pub fn Shift.proposal(self) -> Proposal? {
@@ -149,8 +176,11 @@ pub fn Shift.record(edit self, round: Round, block: Block) -> Bool {
 
   if block.cue != round.cue or @dial_for(round) != block.dial { return false }
   @outcomes[round] = Outcome.of(block) else return false
-
-  // A score on her old dial says nothing about a new one.
-  if round == :nine and @outcome(:own)?.dial != @dial_for(:own) { @outcomes.swap_remove(:own) }
+  if round == :nine { @drop_score_on_old_dial() }
   true
+}
+
+// A score on her old dial says nothing about a new one.
+fn Shift.drop_score_on_old_dial(edit self) {
+  if @outcome(:own)?.dial != @dial_for(:own) { @outcomes.swap_remove(:own) }
 }

@@ -1,0 +1,79 @@
+// Shifts that the first version of the page saved. Their text is written out here, so that it
+// doesn't change along with today's types.
+import test_tabs { css }
+import ./apprentice {
+  all_right, nine_dial, one_too_high, open_saved, play_block, receipt_lines, slices_on_paper,
+  table_rows, three_dial,
+}
+
+with test_tabs
+
+fn old_block(round: Str, dial: [Int], rows: [Text]) -> Text {
+  answers = List.filled_by(
+    4 * dial.size,
+    i => `{"cut":` + "{i / 4 + 1}" + `,"called":` + "{Char(rows[i / 4][i % 4])}" + `}`,
+  )
+  thicknesses = dial.map(thickness => "{thickness}").join(",")
+  `["ROUND",{"dial":{"thicknesses":[DIAL]},"table":{"size":SIZE,"answers":[ANSWERS]}}]`
+    .replace("ROUND", round)
+    .replace("DIAL", thicknesses)
+    .replace("SIZE", "{dial.size}")
+    .replace("ANSWERS", answers.join(","))
+}
+
+fn old_shift(blocks: [Text]) -> Text { `{"outcomes":[` + blocks.join(",") + `]}` }
+
+const split_too_finely = [
+  old_block("nine", nine_dial, one_too_high),
+  old_block("own", [25, 49, 64], all_right),
+]
+
+test "an old table is scored by today's rule, and a score on the dial that it used to give goes" {
+  tab = open_saved(old_shift(split_too_finely))
+  expect tab.texts(css("[role=tab]:has(.done)")) == ["9 settings"]
+  expect tab.is_visible("Call 8 slices") and tab.count(css(".matrix")) == 0
+  expect slices_on_paper(tab).map(slice => slice.thickness) == [28, 55]
+
+  tab.click("9 settings")
+  expect table_rows(tab) == [
+    ".4.......", "..4......", "...4.....", "....4....", ".....4...", "......4..", ".......4.",
+    "........4", "........4",
+  ]
+  expect receipt_lines(tab) == [
+    "Named on full dial: 4 of 36",
+    "Most kept apart: 1",
+    "Your setting 1: 2.8 mm",
+    "Your setting 2: 5.5 mm",
+  ]
+  expect tab.texts(css(".overview tbody td")) == ["9 settings", "1 of 9", "4 of 36 (11%)"]
+}
+
+test "the score that went stays gone, even if she earns that dial again, and the rest are kept" {
+  set_time_limit(2m)
+  saved = old_shift(split_too_finely.list() + [old_block("three", three_dial, all_right)])
+  tab = open_saved(saved.replace(`{"outcomes"`, `{"pairs_right":7,"outcomes"`))
+  tab.click("9 settings")
+  tab.click("Try again")
+  play_block(tab, nine_dial, List.filled(4, "2222") + List.filled(4, "6666") + ["9999"])
+  tab.reload()
+  expect slices_on_paper(tab).map(slice => slice.thickness) == [25, 49, 64]
+  expect tab.texts(css("[role=tab]:has(.done)")) == ["Warm-up", "3 settings", "9 settings"]
+  expect receipt_lines(tab).has("Pairs told apart: 7 of 8")
+}
+
+test "an old score on a dial that's still hers is kept" {
+  own_dial = [16, 22, 28, 34, 40, 46, 52, 61]
+  tab = open_saved(old_shift([
+    old_block("nine", nine_dial, all_right),
+    old_block("own", own_dial, all_right),
+  ]))
+  tab.click("Receipt")
+  expect tab.texts(css(".overview tbody td")).chunks(3).map(row => row.join(" | "))
+    == ["9 settings | 9 of 9 | 36 of 36 (100%)", "Your own dial | 8 of 8 | 32 of 32 (100%)"]
+}
+
+test "a tab that still has the old page can't bring that score back" {
+  tab = open_saved(old_shift([]))
+  tab.store(:local, "shift", old_shift(split_too_finely))
+  expect tab.texts(css("[role=tab]:has(.done)")) == ["9 settings"]
+}
