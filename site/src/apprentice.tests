@@ -78,6 +78,11 @@ pub const blurred_nine: List<Text> = [
 
 pub const blurred_dial = [16, 22, 31, 43, 58]
 
+// She gets 27 of 36 right.
+pub const one_slip_each: List<Text> = [
+  "1112", "2223", "3334", "4445", "5556", "6667", "7778", "8889", "9998",
+]
+
 // She calls every slice one too high, and 9 as "9".
 pub const one_too_high: List<Text> = [
   "2222", "3333", "4444", "5555", "6666", "7777", "8888", "9999", "9999",
@@ -88,6 +93,12 @@ pub fn after_nine(rows: [Str]) -> BrowserTab {
   tab.click("9 settings")
   play_block(tab, nine_dial, rows)
   tab
+}
+
+pub fn replay_nine(tab: BrowserTab, rows: [Str]) {
+  tab.click("9 settings")
+  tab.click("Try again")
+  play_block(tab, nine_dial, rows)
 }
 
 pub fn thicker_letter(tab: BrowserTab) -> Text {

@@ -1,6 +1,7 @@
 import test_tabs { BrowserTab, css, open_tab }
 import ../apprentice {
-  Seen, after_nine, all_right, blurred_nine, nine_dial, play_block, slices_on_paper, start_block,
+  Seen, after_nine, all_right, blurred_nine, nine_dial, one_slip_each, play_block, replay_nine,
+  slices_on_paper, start_block,
 }
 
 with test_tabs
@@ -100,6 +101,22 @@ test "each cue gets its own verdict, against the full dial without one" {
   expect tab.texts(css(".slip dl:last-of-type dt"))
     == ["Adding stripes", "Adding length", "Adding position"]
   expect tab.texts(css(".slip dl:last-of-type dd")) == ["helped", "can't tell", "hurt"]
+}
+
+test "a cue keeps its figures and its verdict until she replays that cue" {
+  set_time_limit(2m)
+  tab = at_cue("Stripes")
+  play_block(tab, nine_dial, one_slip_each)
+  replay_nine(tab, all_right)
+  tab.reload()
+  tab.click("Second cue")
+  expect tab.texts(css(".bar strong")) == ["16", "27"]
+  expect tab.has_text(css(".verdict"), "The cue helped")
+
+  tab.click("Try again")
+  play_block(tab, nine_dial, one_slip_each)
+  expect tab.texts(css(".bar strong")) == ["36", "27"]
+  expect tab.has_text(css(".verdict"), "You did worse")
 }
 
 test "the cues wait for the full dial" {
