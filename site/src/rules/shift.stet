@@ -7,6 +7,7 @@ import ./groups { Group, finest_split, is_clear_split }
 import ./look { Cue }
 import ./pairs { PairsRight }
 import ./proposal { Proposal, propose }
+import ./verdict { Comparison }
 
 // `own` is played on the proposed dial. The cues are tried on the full dial, so that the only thing
 // that differs from `nine` is the cue.
@@ -64,6 +65,10 @@ pub type Shift { pub readonly pairs_right: PairsRight? = none, outcomes: Map<Rou
   claim every method {
     if old @has_no_stale_score() { @has_no_stale_score() }
   }
+  // Only a block can change a cue's figures, and `record` says which.
+  claim every method except [record] {
+    every round: Round { @comparison(round) == old @comparison(round) }
+  }
 
 pub Shift is Json
 
@@ -108,6 +113,13 @@ pub fn Shift.from_saved(text: Str) -> Shift? {
 }
 
 pub fn Shift.outcome(self, round: Round) -> Outcome? { @outcomes.get(round) }
+
+// This is none unless the round has a cue, and she has played it.
+pub fn Shift.comparison(self, round: Round) -> Comparison? {
+  if round.cue is none { return none }
+  (full, cued) = (try @outcome(:nine), try @outcome(round))
+  Comparison { plain: full.table.right(), cued: cued.table.right() }
+}
 
 pub fn Shift.proposal(self) -> Proposal? {
   // It comes from the latest block on the nine with no cue, and from nothing else.
@@ -172,6 +184,15 @@ pub fn Shift.record(edit self, round: Round, block: Block) -> Bool {
     if old @outcome(other) is some(earned) and other != round and @dial_for(other) == earned.dial {
       @outcome(other) == earned
     }
+  }
+
+  // A cue's block is judged against her latest on the nine, and no block changes another's figures.
+  claim if result and round.cue is not none {
+    old @outcome(:nine) is some(full)
+      and @comparison(round) == Comparison { plain: full.table.right(), cued: block.table.right() }
+  }
+  claim every other: Round {
+    if other != round and old @comparison(other) is some(figures) { @comparison(other) == figures }
   }
 
   if block.cue != round.cue or @dial_for(round) != block.dial { return false }

@@ -75,12 +75,11 @@ fn dial_lines(shift: Shift) -> List<Line> {
 }
 
 fn cue_lines(shift: Shift) -> List<Line> {
-  full = shift.outcome(:nine) else return []
   Round.all.filter_map(round => {
-    (cue, cued) = (try round.cue, try shift.outcome(round))
+    (cue, figures) = (try round.cue, try shift.comparison(round))
     Line {
       item: "Adding {cue.name}",
-      amount: in_brief(judge(full.table.right(), cued.table.right())),
+      amount: in_brief(judge(figures.plain, figures.cued)),
     }
   })
 }

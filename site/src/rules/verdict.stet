@@ -7,6 +7,9 @@ pub const full_block = repeats * most_settings
 // How many of a full block's slices were named exactly.
 pub type Score = Int where 0 <= it <= full_block
 
+// The two figures that a cue is judged by.
+pub data Comparison { plain: Score, cued: Score }
+
 // `no_room` means that she did so well without the cue that even a perfect block wouldn't count.
 pub type Verdict = helped | hurt | too_close | no_room
 

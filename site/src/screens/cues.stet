@@ -59,14 +59,13 @@ pub view CueReminder(cue: Cue, level: Level) {
   </svg>
 }
 
-pub view DidItHelp(right: Size) {
-  full = progress.shift.outcome(:nine) else return
-  plain = full.table.right()
+pub view DidItHelp(round: Round) {
+  figures = progress.shift.comparison(round) else return
 
   <div class="finding verdict">
-    <p>{in_words(judge(plain, right))}</p>
-    <Bar label="Without" right={plain}/>
-    <Bar label="With the cue" right={right}/>
+    <p>{in_words(judge(figures.plain, figures.cued))}</p>
+    <Bar label="Without" right={figures.plain}/>
+    <Bar label="With the cue" right={figures.cued}/>
   </div>
 }
 

@@ -17,7 +17,7 @@ pub view Report(round: Round, outcome: Outcome) {
       <h2 id="heading" tabindex="-1">{headline(@groups.size, @table.size)}</h2>
       <p class="tally">"You named {@table.right()} of {@table.total()} slices exactly."</p>
       if round == :own { <AgainstFullDial table={@table}/> }
-      if round.cue is not none { <DidItHelp right={@table.right()}/> }
+      if round.cue is not none { <DidItHelp round={round}/> }
       <ul class="groups" aria-label="The groups that you kept apart">
         for group in @groups key group.first {
           <li>
