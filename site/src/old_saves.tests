@@ -2,8 +2,8 @@
 // doesn't change along with today's types.
 import test_tabs { css }
 import ./apprentice {
-  all_right, nine_dial, one_too_high, open_saved, play_block, receipt_lines, slices_on_paper,
-  table_rows, three_dial,
+  all_right, blurred_nine, nine_dial, one_slip_each, one_too_high, replay_nine, open_saved,
+  receipt_lines, slices_on_paper, table_rows, three_dial,
 }
 
 with test_tabs
@@ -52,9 +52,7 @@ test "the score that went stays gone, even if she earns that dial again, and the
   set_time_limit(2m)
   saved = old_shift(split_too_finely.list() + [old_block("three", three_dial, all_right)])
   tab = open_saved(saved.replace(`{"outcomes"`, `{"pairs_right":7,"outcomes"`))
-  tab.click("9 settings")
-  tab.click("Try again")
-  play_block(tab, nine_dial, List.filled(4, "2222") + List.filled(4, "6666") + ["9999"])
+  replay_nine(tab, List.filled(4, "2222") + List.filled(4, "6666") + ["9999"])
   tab.reload()
   expect slices_on_paper(tab).map(slice => slice.thickness) == [25, 49, 64]
   expect tab.texts(css("[role=tab]:has(.done)")) == ["Warm-up", "3 settings", "9 settings"]
@@ -76,4 +74,18 @@ test "a tab that still has the old page can't bring that score back" {
   tab = open_saved(old_shift([]))
   tab.store(:local, "shift", old_shift(split_too_finely))
   expect tab.texts(css("[role=tab]:has(.done)")) == ["9 settings"]
+}
+
+test "an old cue is judged against the nine in that save, and keeps that" {
+  set_time_limit(2m)
+  tab = open_saved(old_shift([
+    old_block("nine", nine_dial, blurred_nine),
+    old_block("stripes", nine_dial, one_slip_each),
+  ]))
+  expect receipt_lines(tab).last() == "Adding stripes: helped"
+
+  replay_nine(tab, all_right)
+  tab.reload()
+  expect receipt_lines(tab).has("Named on full dial: 36 of 36")
+  expect receipt_lines(tab).last() == "Adding stripes: helped"
 }

@@ -7,7 +7,7 @@ import ./groups { Group, finest_split, is_clear_split }
 import ./look { Cue }
 import ./pairs { PairsRight }
 import ./proposal { Proposal, propose }
-import ./verdict { Comparison }
+import ./verdict { Comparison, Score }
 
 // `own` is played on the proposed dial. The cues are tried on the full dial, so that the only thing
 // that differs from `nine` is the cue.
@@ -58,7 +58,12 @@ pub fn Outcome.kept_apart(self) -> Size {
   finest_split(@table).size
 }
 
-pub type Shift { pub readonly pairs_right: PairsRight? = none, outcomes: Map<Round, Outcome> }
+pub type Shift {
+  pub readonly pairs_right: PairsRight? = none,
+  outcomes: Map<Round, Outcome>,
+  // For each cue that she has played, how many she'd named on the nine when its block finished.
+  plain_scores: Map<Round, Score> = Map(),
+}
   claim if @outcomes.get(:nine) is some(full) { full.dial.size() == most_settings }
   // No change leaves a score beside a dial that it wasn't earned on. This isn't a claim on the
   // value itself, since then a new way to propose a dial would make every saved shift unreadable.
@@ -85,13 +90,12 @@ pub fn Shift.new() -> Shift {
   Shift { outcomes: Map() }
 }
 
-// Returns none if the text isn't a saved shift. The page that saved it may have proposed another
-// dial for the same table.
+// Returns none if the text isn't a saved shift. An earlier page may have proposed another dial for
+// the same table, and didn't save a cue's plain score.
 pub fn Shift.from_saved(text: Str) -> Shift? {
   claim (result is none) == (json.try_decode<Shift>(text) is none)
 
-  // Her score on her own dial is dropped exactly when that's no longer her dial, and nothing else
-  // is.
+  // Her own dial's score goes exactly when that's no longer her dial, and nothing else is lost.
   claim if json.try_decode<Shift>(text) is some(saved) and result is some(shift) {
     shift.pairs_right == saved.pairs_right and every round: Round {
       if round == :own and saved.outcome(:own)?.dial != saved.dial_for(:own) {
@@ -102,13 +106,31 @@ pub fn Shift.from_saved(text: Str) -> Shift? {
     }
   }
 
-  // Whatever the text says, she's never shown a score beside a new dial of her own.
+  // Whatever the text says, a score on her own dial is on the one that she has now.
   claim if result is some(shift) and shift.outcome(:own) is some(own) {
     shift.dial_for(:own) == own.dial
   }
 
+  // A cue keeps its saved figures. If it has none, it's judged against the nine in that save.
+  claim if json.try_decode<Shift>(text) is some(saved) and result is some(shift) {
+    every round: Round {
+      if saved.comparison(round) is some(figures) {
+        shift.comparison(round) == figures
+      } else if round.cue is not none and saved.outcome(round) is not none {
+        shift.comparison(round)?.plain == saved.outcome(:nine)?.table.right()
+      }
+    }
+  }
+
   var shift = try json.try_decode<Shift>(text)
   shift.drop_score_on_old_dial()
+  plain = shift.outcome(:nine)?.table.right() else return shift
+  for round in Round.all {
+    if round.cue is not none and shift.outcomes.has(round) and not shift.plain_scores.has(round) {
+      shift.plain_scores[round] = plain
+    }
+  }
+
   shift
 }
 
@@ -116,9 +138,10 @@ pub fn Shift.outcome(self, round: Round) -> Outcome? { @outcomes.get(round) }
 
 // This is none unless the round has a cue, and she has played it.
 pub fn Shift.comparison(self, round: Round) -> Comparison? {
+  claim if result is some(figures) { figures.cued == @outcome(round)?.table.right() }
+
   if round.cue is none { return none }
-  (full, cued) = (try @outcome(:nine), try @outcome(round))
-  Comparison { plain: full.table.right(), cued: cued.table.right() }
+  Comparison { plain: try @plain_scores.get(round), cued: (try @outcome(round)).table.right() }
 }
 
 pub fn Shift.proposal(self) -> Proposal? {
@@ -191,12 +214,17 @@ pub fn Shift.record(edit self, round: Round, block: Block) -> Bool {
     old @outcome(:nine) is some(full)
       and @comparison(round) == Comparison { plain: full.table.right(), cued: block.table.right() }
   }
+
   claim every other: Round {
-    if other != round and old @comparison(other) is some(figures) { @comparison(other) == figures }
+    other == round or @comparison(other) == old @comparison(other)
   }
 
   if block.cue != round.cue or @dial_for(round) != block.dial { return false }
   @outcomes[round] = Outcome.of(block) else return false
+  if round.cue is not none and @outcome(:nine) is some(full) {
+    @plain_scores[round] = full.table.right()
+  }
+
   if round == :nine { @drop_score_on_old_dial() }
   true
 }

@@ -1,3 +1,4 @@
+import ./dial { Setting }
 import ./helpers { played }
 
 fn after_nine(calls: Str) -> Shift {
@@ -47,4 +48,28 @@ test "a saved shift reads back, unless its rows have been made unequal" {
   saved = json.encode(shift)
   expect json.try_decode<Shift>(saved) == shift
   expect json.try_decode<Shift>(saved.replace(`"cut":1`, `"cut":2`)) is none
+}
+
+// Each block is a round, and how many settings she can hold while she plays it.
+type History = List<(Round, Setting)> where it.size <= 12
+
+test "through any blocks and reloads, a cue has the figures that it finished with" (
+  history: History,
+) {
+  set_time_limit(2m)
+  var shift = after_nine("111111111"), on_nine = 4, finished_with = Map<Round, Comparison>()
+  for (round, held) in history {
+    dial = shift.dial_for(round) else panic("the round should be open")
+
+    // She gives every setting from `held` upward the same number, and names the rest exactly.
+    calls = List.filled_by(dial.size(), i => "{min(i + 1, held)}").join("")
+    expect shift.record(round, played(dial, calls, cue: round.cue))
+    if round == :nine { on_nine = 4 * held }
+    if round.cue is not none {
+      finished_with[round] = Comparison { plain: on_nine, cued: 4 * held }
+    }
+
+    expect Shift.from_saved(json.encode(shift)) == shift
+    expect Round.all.all(other => shift.comparison(other) == finished_with.get(other))
+  }
 }
