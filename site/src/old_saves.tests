@@ -82,10 +82,10 @@ test "an old cue is judged against the nine in that save, and keeps that" {
     old_block("nine", nine_dial, blurred_nine),
     old_block("stripes", nine_dial, one_slip_each),
   ]))
-  expect receipt_lines(tab).last() == "Adding stripes: helped"
+  expect receipt_lines(tab).last() == "Adding stripes: helped (16 to 27)"
 
   replay_nine(tab, all_right)
   tab.reload()
   expect receipt_lines(tab).has("Named on full dial: 36 of 36")
-  expect receipt_lines(tab).last() == "Adding stripes: helped"
+  expect receipt_lines(tab).last() == "Adding stripes: helped (16 to 27)"
 }

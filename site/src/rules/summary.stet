@@ -77,7 +77,8 @@ fn dial_lines(shift: Shift) -> List<Line> {
 fn cue_lines(shift: Shift) -> List<Line> {
   Round.all.filter_map(round => {
     (cue, figures) = (try round.cue, try shift.comparison(round))
-    Line { item: "Adding {cue.name}", amount: in_brief(judge(figures.plain, figures.cued)) }
+    verdict = in_brief(judge(figures.plain, figures.cued))
+    Line { item: "Adding {cue.name}", amount: "{verdict} ({figures.plain} to {figures.cued})" }
   })
 }
 

@@ -66,6 +66,9 @@ pub view DidItHelp(round: Round) {
     <p>{in_words(judge(figures.plain, figures.cued))}</p>
     <Bar label="Without" right={figures.plain}/>
     <Bar label="With the cue" right={figures.cued}/>
+    if progress.shift.outcome(:nine)?.table.right() is some(latest) and latest != figures.plain {
+      <p><small>"That's against an earlier block. Your latest on the nine is {latest}."</small></p>
+    }
   </div>
 }
 

@@ -1,7 +1,7 @@
 import test_tabs { BrowserTab, css, open_tab }
 import ../apprentice {
-  Seen, after_nine, all_right, blurred_nine, nine_dial, one_slip_each, play_block, replay_nine,
-  slices_on_paper, start_block,
+  Seen, after_nine, all_right, blurred_nine, nine_dial, one_slip_each, play_block, receipt_lines,
+  replay_nine, slices_on_paper, start_block,
 }
 
 with test_tabs
@@ -100,23 +100,47 @@ test "each cue gets its own verdict, against the full dial without one" {
   tab.click("Receipt")
   expect tab.texts(css(".slip dl:last-of-type dt"))
     == ["Adding stripes", "Adding length", "Adding position"]
-  expect tab.texts(css(".slip dl:last-of-type dd")) == ["helped", "can't tell", "hurt"]
+  expect tab.texts(css(".slip dl:last-of-type dd"))
+    == ["helped (16 to 36)", "can't tell (16 to 16)", "hurt (16 to 4)"]
 }
 
 test "a cue keeps its figures and its verdict until she replays that cue" {
   set_time_limit(2m)
   tab = at_cue("Stripes")
   play_block(tab, nine_dial, one_slip_each)
+  expect not tab.has_text(css(".verdict"), "latest")
+
   replay_nine(tab, all_right)
   tab.reload()
   tab.click("Second cue")
   expect tab.texts(css(".bar strong")) == ["16", "27"]
   expect tab.has_text(css(".verdict"), "The cue helped")
+  expect tab.is_visible("That's against an earlier block. Your latest on the nine is 36.")
+  expect receipt_lines(tab).has("Named on full dial: 36 of 36")
+  expect receipt_lines(tab).last() == "Adding stripes: helped (16 to 27)"
 
+  tab.click("Second cue")
   tab.click("Try again")
   play_block(tab, nine_dial, one_slip_each)
   expect tab.texts(css(".bar strong")) == ["36", "27"]
   expect tab.has_text(css(".verdict"), "You did worse")
+  expect not tab.has_text(css(".verdict"), "latest")
+  expect receipt_lines(tab).last() == "Adding stripes: hurt (36 to 27)"
+}
+
+test "a newer figure on the nine is mentioned if it's lower too, but not if it's the same" {
+  set_time_limit(2m)
+  tab = at_cue("Stripes")
+  play_block(tab, nine_dial, one_slip_each)
+  replay_nine(tab, List.filled(9, "1111"))
+  tab.click("Second cue")
+  expect tab.has_text(css(".verdict"), "Your latest on the nine is 4.")
+
+  // These are other calls, which also get 16 right.
+  replay_nine(tab, all_right[..4].list() + List.filled(5, "1111"))
+  tab.click("Second cue")
+  expect tab.texts(css(".bar strong")) == ["16", "27"]
+  expect not tab.has_text(css(".verdict"), "latest")
 }
 
 test "the cues wait for the full dial" {

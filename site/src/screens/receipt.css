@@ -39,9 +39,10 @@
   border-top: 1px dashed #8c8178;
 }
 
-.slip dl div { display: flex; justify-content: space-between; gap: 12px }
+/* An amount that doesn't fit beside its item goes whole onto the next line. */
+.slip dl div { display: flex; flex-wrap: wrap; gap: 0 6px }
 .slip dt, .slip dd { margin: 0; color: inherit; font: inherit }
-.slip dd { font-weight: 700 }
+.slip dd { margin-left: auto; font-weight: 700 }
 
 @media (max-width: 820px) {
   .closing { grid-template-columns: minmax(0, 1fr) }

@@ -43,8 +43,10 @@ test "the table, the stacks and the receipt all show the shift that she played" 
   expect stacks.map(stack => tab.count(css("{stack} .kept"))) == [3, 5, 4, 9]
   expect tab.texts(css(".stacks text")) == ["3/3", "5/9", "4/5", "9/9"]
 
-  expect tab.texts(css(".slip dd"))
-    == ["7 of 8", "16 of 36", "5", "1.6 mm", "2.2 mm", "3.1 mm", "4.3 mm", "5.8 mm", "helped"]
+  expect tab.texts(css(".slip dd")) == [
+    "7 of 8", "16 of 36", "5", "1.6 mm", "2.2 mm", "3.1 mm", "4.3 mm", "5.8 mm",
+    "helped (16 to 36)",
+  ]
   tab.click("Copy the receipt")
   expect tab.copied() == """
     Name That Slice
@@ -59,7 +61,7 @@ test "the table, the stacks and the receipt all show the shift that she played" 
     Your setting 4: 4.3 mm
     Your setting 5: 5.8 mm
 
-    Adding stripes: helped
+    Adding stripes: helped (16 to 36)
     """
 }
 
