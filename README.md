@@ -40,13 +40,13 @@ The proofs are about the code in site/src/rules, and cover the calls that return
 | The proposed dial merges only neighbors | It comes from your latest block on the nine with no cue. Its groups are unbroken runs that cover the old dial in order. It's always smaller, it runs from thin to thick, and each new thickness is midway between its group's ends. If you kept from 2 to 8 groups apart, it has that many settings, and each is a group that you kept apart. At a score of 1 it has two, and at 9 it has eight. | Which groups are chosen in a tie, or at a score of 1 or 9. That's compared with a model that tries every split. |
 | Position and length never hint at thickness, unless announced | Each block makes two new random draws, of which one alone sets its order, and the other alone its chance looks. A lesson's single slice makes a draw of its own. Change a slice's dial and setting, in a block or a lesson, and its look stays the same, apart from the one feature that's the cue. A block has its round's cue. That feature has three levels, which go round in turn, so two neighbors never share one. | That the cue that's announced is the one in use, and that a lesson passes on its own cue. That the other features vary, and that the page starts a new block each time. That the drawing adds no hint of its own. |
 | Your score is the most groups that you kept apart | A group is kept apart exactly when the cells in its box add up to at least three quarters of its rows, and to at least half of each row. Every group that's counted passes that test, and no split into more groups would. No setting is in a group when most of its slices were called outside it, and two settings that you mostly gave the same number are in the same group. A perfect block keeps every setting apart, and pressing one key throughout scores 1. The number named exactly is the sum of the diagonal. | That blind guessing on the nine seldom scores more than 1, and that the receipt picks the right figures. |
-| A score goes with the dial that it was earned on | A block is recorded exactly when it's finished and has its round's dial and cue. It replaces that round's score and keeps every other, except that a block on the nine drops your own dial's score exactly when it changes that dial. Starting from a new shift, no change leaves a score beside another dial. Reading a save drops your own dial's score exactly when it's on another dial than the one proposed now, and keeps every other. | Saving and reloading, opening the first version's saves, the warning when a save fails, and two tabs that play at once. |
+| A score goes with the dial that it was earned on | A block is recorded exactly when it's finished and has its round's dial and cue. It replaces that round's score and keeps every other, except that a block on the nine drops your own dial's score exactly when it changes that dial. Starting from a new shift, no change leaves a score beside another dial. Reading a save drops your own dial's score exactly when it's on another dial than the one proposed now, and keeps every other. | Saving and reloading, opening the first version's saves, the warnings when a save fails or can't be read, and two tabs that play at once. |
 | A cue's verdict follows the scores | "Helped" or "hurt" needs a gap of at least 4 slices in that direction, and a gap of 9 always gets one. You're only told that there was no room to gain if you'd already named at least 33 of the 36. | The exact threshold, which is compared with the textbook formula for every pair of scores. That the page judges by that cue's two figures. |
 | A cue keeps its two figures | They're the number that you named with the cue, and the number in your latest block on the nine as the cue's block is recorded. No other block changes them, and nor does the warm-up. Reading a save keeps them, and a cue that was saved without them gets the nine in that save. | That they're written to the save, that the results and the receipt show them, and the remark about a newer figure. |
 
 It's also proved, on Stet's experimental model of a page, that the function that erases a shift is called only after a yes in a dialog. The compiler checks that only that function and the two that record a result can save, that the page's code never uses the network, and that only rules/play can deal a block.
 
-**Checked at run time.** A saved shift is checked as it's read: its dials must rise, and its tables must be whole, with equal rows. If it fails, you get a new shift, with no message. The old text is kept under the key `shift.unread`.
+**Checked at run time.** A saved shift is checked as it's read: its dials must rise, and its tables must be whole, with equal rows. If it fails, you get a new shift, and a message says so until you finish the warm-up or a block. At the next save, the old text is kept under the key `shift.unread`.
 
 **Not checked.** The browser's random draws are taken to be unpredictable. A save that was edited by hand can pair a score on one of the shop's dials with the wrong round. If two tabs save within a few milliseconds of each other, one result can be lost, since a browser has no lock on that storage. A browser that crashes can lose a result that it has only just saved.
 

@@ -44,7 +44,7 @@ view Page() {
       </header>
       <Tickets/>
       // During a block, a phone's keys need the room.
-      if progress.is_unsaved and run.current is none { <UnsavedWarning/> }
+      if run.current is none { <Warning/> }
       <main>
         <tabs.Panel id="stages"><Screen/></tabs.Panel>
       </main>
@@ -75,11 +75,18 @@ view Tickets() {
   </tabs.Tabs>
 }
 
-view UnsavedWarning() {
-  <p class="alert warning" role="alert">
-    "Your latest changes couldn't be saved in this browser. You can keep playing, but they'll be "
-    "lost when you reload or close the page."
-  </p>
+// An unreadable save is only news until she has made a change, whether or not that could be saved.
+view Warning() {
+  if progress.is_unsaved {
+    <p class="alert warning" role="alert">
+      "Your latest changes couldn't be saved in this browser. You can keep playing, but they'll be "
+      "lost when you reload or close the page."
+    </p>
+  } else if progress.is_unreadable {
+    <p class="alert warning" role="alert">
+      "Your saved shift couldn't be read, so this is a new one."
+    </p>
+  }
 }
 
 view Screen() {

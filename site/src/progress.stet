@@ -9,6 +9,7 @@ live saved_shift = storage.slot("shift", Shift(), from_text: Shift.from_saved, s
 
 pub live shift = @saved_shift.value
 pub live is_unsaved = @saved_shift.has_failed
+pub live is_unreadable = @saved_shift.is_unreadable
 
 pub fn record_warm_up(right: PairsRight) { @saved_shift.change(it => it.record_warm_up(right)) }
 

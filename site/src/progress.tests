@@ -1,5 +1,5 @@
 import test_tabs { BrowserTab, css, open_tab }
-import ./apprentice { all_right, five_dial, play_block, play_warm_up, three_dial }
+import ./apprentice { all_right, five_dial, open_saved, play_block, play_warm_up, three_dial }
 
 with test_tabs
 
@@ -34,6 +34,33 @@ test "the warning goes once a save works, and that save has the earlier block to
   expect not is_warned(tab)
   tab.reload()
   expect tab.texts(css("[role=tab]:has(.done)")) == ["Warm-up", "3 settings"]
+}
+
+fn is_told_of_lost_shift(tab: BrowserTab) -> Bool {
+  tab.is_visible("Your saved shift couldn't be read, so this is a new one.")
+}
+
+test "she's told of a save that can't be read until she has a new one, and its text is kept" {
+  text = each(`{broken`, "", `{"outcomes": 7}`)
+  tab = open_saved(text)
+  expect is_told_of_lost_shift(tab)
+  tab.reload()
+  expect is_told_of_lost_shift(tab)
+
+  play_three(tab, all_right)
+  tab.reload()
+  expect tab.texts(css("[role=tab]:has(.done)")) == ["3 settings"]
+  expect not is_told_of_lost_shift(tab) and tab.stored(:local, "shift.unread") == text
+}
+
+test "a first visit says nothing of a lost shift, and nor does a new shift, saved or not" {
+  expect open_tab("/").count(css(".alert")) == 0
+
+  tab = open_saved(`{broken`)
+  tab.set_storage_full(each(false, true))
+  play_three(tab, all_right)
+  take_step(tab, :new_shift)
+  expect tab.is_visible("Which one is thicker?") and not is_told_of_lost_shift(tab)
 }
 
 type Step = warm_up | block | block_in_another_tab | new_shift | make_room
