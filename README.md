@@ -21,7 +21,7 @@ It's written in Stet, whose pages are experimental. It has been tried only in Ch
 1. **Every setting in a group has to pass.** A run of neighbors is kept apart if at least three of its slices in four were called within it, and so were at least half of each setting's own. Exactly half is enough. So calling each of the nine one too high scores 1, and a border can still fall between two neighbors that were each called half and half.
 2. **A cue keeps the verdict that it first got.** It's judged against the block on the nine that was your latest when the cue's block finished, and keeps both figures until you replay that cue. If your latest figure on the nine is different, the cue's results say so. The receipt gives both, as in "helped (16 to 27)".
 3. **The receipt counts each round's latest block,** and not its best, so a worse try lowers the headline.
-4. **A lesson's lineup is in order,** and the words with it announce that it runs from thin to thick.
+4. **A lesson's lineup is in order,** and the words with it announce that it runs from thin to thick. When position is the cue, the slices lie in their three places, and the words say that each set of three does.
 5. **A phone held sideways matters.** At 844 by 390 and 667 by 375, the paper, the prompt and every key are in view together, all through a block and the warm-up. Slices are smaller there, but in any one window a thickness is the same size in a lesson and in its block.
 6. **A shift that an earlier page saved still opens,** and its tables are scored by today's rule. If that changes your own dial, your score on the old one is dropped. A cue that was saved without its plain figure is judged against the nine in that save, and keeps that from then on.
 7. **If a saved shift can't be read, you're told so,** and that this is a new one. Its text is kept.
@@ -38,7 +38,7 @@ The proofs are about the code in site/src/rules, and cover the calls that return
 | Each answer adds to exactly one cell | A call adds one to the cell for the slice that's on the paper and the number that was called, and changes no other. It counts exactly when a slice is waiting and that number is on the dial, and otherwise nothing changes. | That the page draws that slice, and that a double click or a held key makes no extra call. |
 | The paper is bare between two slices | No step of a block goes from one slice straight to another. A slice stays while it's marked, and is then cleared, unless it's the last. | That the page waits 400 ms at the bare paper, and that no words and no table give a waiting slice away. |
 | The proposed dial merges only neighbors | It comes from your latest block on the nine with no cue. Its groups are unbroken runs that cover the old dial in order. It's always smaller, it runs from thin to thick, and each new thickness is midway between its group's ends. If you kept from 2 to 8 groups apart, it has that many settings, and each is a group that you kept apart. At a score of 1 it has two, and at 9 it has eight. | Which groups are chosen in a tie, or at a score of 1 or 9. That's compared with a model that tries every split. |
-| Position and length never hint at thickness, unless announced | Each block makes two new random draws, of which one alone sets its order, and the other alone its chance looks. A lesson's single slice makes a draw of its own. Change a slice's dial and setting, in a block or a lesson, and its look stays the same, apart from the one feature that's the cue. A block has its round's cue. That feature has three levels, which go round in turn, so two neighbors never share one. | That the cue that's announced is the one in use, and that a lesson passes on its own cue. That the other features vary, and that the page starts a new block each time. That the drawing adds no hint of its own. |
+| Position and length never hint at thickness, unless announced | Each block makes two new random draws, of which one alone sets its order, and the other alone its chance looks. A lesson's single slice makes a draw of its own. Change a slice's dial and setting, in a block or a lesson, and its look stays the same, apart from the one feature that's the cue. A block has its round's cue. That feature has three levels, which go round in turn, so two neighbors never share one. | That the cue that's announced is the one in use, and that a lesson passes on its own cue. That the other features vary, and that the page starts a new block each time. That the drawing adds no hint of its own, and that a lineup announces its order. |
 | Your score is the most groups that you kept apart | A group is kept apart exactly when the cells in its box add up to at least three quarters of its rows, and to at least half of each row. Every group that's counted passes that test, and no split into more groups would. No setting is in a group when most of its slices were called outside it, and two settings that you mostly gave the same number are in the same group. A perfect block keeps every setting apart, and pressing one key throughout scores 1. The number named exactly is the sum of the diagonal. | That blind guessing on the nine seldom scores more than 1, and that the receipt picks the right figures. |
 | A score goes with the dial that it was earned on | A block is recorded exactly when it's finished and has its round's dial and cue. It replaces that round's score and keeps every other, except that a block on the nine drops your own dial's score exactly when it changes that dial. Starting from a new shift, no change leaves a score beside another dial. Reading a save drops your own dial's score exactly when it's on another dial than the one proposed now, and keeps every other. | Saving and reloading, opening the first version's saves, the warnings when a save fails or can't be read, and two tabs that play at once. |
 | A cue's verdict follows the scores | "Helped" or "hurt" needs a gap of at least 4 slices in that direction, and a gap of 9 always gets one. You're only told that there was no room to gain if you'd already named at least 33 of the 36. | The exact threshold, which is compared with the textbook formula for every pair of scores. That the page judges by that cue's two figures. |
@@ -58,7 +58,7 @@ It's also proved, on Stet's experimental model of a page, that the function that
 - **A cue** is tried on the same nine settings, and counts as helping if it raises your exact calls by two standard errors. It's usually played later, so practice is mixed in with it, and the page says so when the cue helped.
 - **Looks are left to chance,** and aren't balanced across settings. If each setting got each length exactly once, the lengths that you'd seen would hint at what's left.
 - **The table is hidden during a block,** since its row totals would show which settings are still to come.
-- **Single slices,** in lessons and in blocks, land anywhere unless position is the cue. A lesson's lineup is in order.
+- **Single slices,** in lessons and in blocks, land anywhere unless position is the cue.
 - **A block that's stopped or reloaded is dropped.** A finished one replaces that round's last. If that changes your own dial, your score on the old one goes too, and a block on it that's under way in another tab isn't scored.
 - **The task is visual.** The controls work by keyboard and the results are text, but a slice's description can't give its thickness away.
 

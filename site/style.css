@@ -121,6 +121,9 @@ h1, h2, h3 { font-family: var(--font-heading); letter-spacing: -0.01em }
   text-align: center;
 }
 
+/* Both lines fit in one caption's height, so that the keys stay put when a sample is cut. */
+.caption.two-lines { flex-direction: column; gap: 0; font-size: 0.875rem; line-height: 1rem }
+
 .sheet {
   padding: 18px 20px;
   border-radius: 6px;

@@ -7,6 +7,7 @@ import ../rules/dial { Dial, most_settings }
 import ../rules/pairs { Pair, Side, pair_count }
 import ../warm_up
 import ./calling { Marks }
+import ./cues { LineupOrder }
 
 const full_dial = Dial.house(most_settings)
 
@@ -82,7 +83,10 @@ view Summary() {
   </div>
   <div class="stage">
     <Paper description="Every setting, side by side"><Lineup dial={full_dial} cue={none}/></Paper>
-    <p class="caption">"Could you name one of these with the others out of sight?"</p>
+    <p class="caption two-lines">
+      <LineupOrder cue={none}/>
+      <span>"Could you name one of these with the others out of sight?"</span>
+    </p>
   </div>
   <div class="actions">
     <button class="primary" on.click={counter.lead_to(:three)}>"Next: 3 settings"</button>

@@ -43,6 +43,17 @@ pub view Announcement(cue: Cue?) {
   </p>
 }
 
+// In a lineup, position does go with thickness, so that has to be announced too.
+pub view LineupOrder(cue: Cue?) {
+  <strong>
+    if cue == :position {
+      "Each set of three runs from thin to thick."
+    } else {
+      "The lineup runs from thin to thick."
+    }
+  </strong>
+}
+
 // A reminder on each key, so that the round tests her eye and not her memory for the code.
 pub view CueReminder(cue: Cue, level: Level) {
   <svg class="reminder" viewBox="-15 -8 30 16" aria-hidden="true">

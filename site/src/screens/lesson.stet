@@ -8,7 +8,7 @@ import ../rules/block { repeats }
 import ../rules/dial { Dial, millimeters }
 import ../rules/shift { Round }
 import ../run
-import ./cues { Announcement, CuePicker }
+import ./cues { Announcement, CuePicker, LineupOrder }
 import ./keypad { Keypad }
 import ./own_dial { HowItWasMade }
 
@@ -44,7 +44,10 @@ pub view Lesson(round: Round, dial: Dial) {
         <Paper description="Every setting, side by side">
           <Lineup dial={dial} cue={round.cue}/>
         </Paper>
-        <p class="caption" role="status">"Press a number to see that slice alone."</p>
+        <p class="caption two-lines" role="status">
+          <LineupOrder cue={round.cue}/>
+          <span>"Press a number to see that slice alone."</span>
+        </p>
       }
       <Keypad
         dial={dial}

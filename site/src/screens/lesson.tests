@@ -1,5 +1,5 @@
 import test_tabs { BrowserTab, css, open_tab }
-import ../apprentice { Seen, after_nine, blurred_nine, slices_on_paper }
+import ../apprentice { Seen, after_nine, blurred_nine, play_warm_up, slices_on_paper }
 
 with test_tabs
 
@@ -10,6 +10,38 @@ test "the lineup draws each setting at its own thickness, from left to right" {
   expect lineup.map(slice => slice.thickness) == [16, 22, 28, 34, 40, 46, 52, 58, 64]
   expect lineup.sorted_by(slice => slice.across) == lineup
   expect tab.texts(css(".numeral")).join("") == "123456789"
+}
+
+fn runs_from_thin_to_thick(slices: [Seen]) -> Bool {
+  slices.size > 1
+    and slices.sorted_by(slice => slice.across) == slices.sorted_by(slice => slice.thickness)
+}
+
+test "every lineup announces that it runs from thin to thick, and does" {
+  set_time_limit(2m)
+  words = "The lineup runs from thin to thick."
+  tab = after_nine(blurred_nine)
+  tab.click("Try again")
+  expect tab.is_visible(words) and runs_from_thin_to_thick(slices_on_paper(tab))
+  for name in ["3 settings", "5 settings", "7 settings", "Your dial", "Second cue", "Length"] {
+    tab.click(name)
+    expect tab.is_visible(words) and runs_from_thin_to_thick(slices_on_paper(tab))
+  }
+
+  // With position as the cue, the slices lie in their three places.
+  tab.click("Position")
+  expect tab.is_visible("Each set of three runs from thin to thick.") and not tab.is_visible(words)
+  sets = slices_on_paper(tab).sorted_by(slice => slice.across)
+  expect sets.chunks(3).map(set => runs_from_thin_to_thick(set)) == [true, true, true]
+
+  // A single slice lands by chance, so the words go with the lineup.
+  tab.click("3 settings")
+  tab.click("Cut 2")
+  expect not tab.screen().contains("thin to thick")
+
+  tab.click("Warm-up")
+  play_warm_up(tab)
+  expect tab.is_visible(words) and runs_from_thin_to_thick(slices_on_paper(tab))
 }
 
 test "a number cuts that slice alone, by its button or by its key" {
