@@ -59,6 +59,7 @@ It's also proved, on Stet's experimental model of a page, that the function that
 - **Looks are left to chance,** and aren't balanced across settings. If each setting got each length exactly once, the lengths that you'd seen would hint at what's left.
 - **The table is hidden during a block,** since its row totals would show which settings are still to come.
 - **Single slices,** in lessons and in blocks, land anywhere unless position is the cue.
+- **In a short, wide window,** up to 500 pixels high, the paper and its keys stay at the left, and the words go beside them. The awning, the title and the slicer aren't shown. Tests in Chromium measure this at the two sizes above.
 - **A block that's stopped or reloaded is dropped.** A finished one replaces that round's last. If that changes your own dial, your score on the old one goes too, and a block on it that's under way in another tab isn't scored.
 - **The task is visual.** The controls work by keyboard and the results are text, but a slice's description can't give its thickness away.
 

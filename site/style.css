@@ -213,3 +213,44 @@ h1, h2, h3 { font-family: var(--font-heading); letter-spacing: -0.01em }
   .shop { padding: 2px 12px 24px; gap: 8px }
   .sign h1 { font-size: 1.5rem }
 }
+
+/* On a phone held sideways, the paper, the prompt and the keys are pinned at the left. Everything
+   else goes beside them, so neither a warning nor a scroll can push them out of view. */
+@media (min-width: 540px) and (max-height: 500px) {
+  :root { --stage-width: 60vw; scroll-padding-top: 44px }
+  .awning, .machine { display: none }
+
+  /* The title is left for screen readers. */
+  .sign { position: absolute; clip-path: inset(50%) }
+  .shop { max-width: none; padding: 0 12px 6px; gap: 4px }
+
+  .shop .tickets { display: flex; gap: 4px; padding: 0 2px 4px; border-top-width: 4px }
+  .tickets [role=tab] { gap: 2px; height: 32px; min-height: 0; padding: 0 2px; font-size: 0.8rem }
+
+  .shop:has(.paper) .tickets { position: sticky; top: 0; z-index: 1; background: var(--wall) }
+  .shop:has(.paper) > :is(.alert, main) { margin-left: calc(var(--stage-width) + 12px) }
+  .station:has(.paper) { grid-template: "words" "actions" / minmax(0, 1fr); gap: 8px }
+
+  .stage:has(.paper) {
+    position: fixed;
+    top: 44px;
+    left: 12px;
+    gap: 2px;
+    justify-self: start;
+    width: var(--stage-width);
+    max-width: none;
+  }
+
+  /* The tickets, the prompt and the keys take 136px of the height, and the paper has the rest. */
+  .stage .paper { justify-self: center; max-width: calc((100svh - 136px) * 12 / 7) }
+  .keypad { gap: 3px; padding: 0 }
+  .key { height: 48px; font-size: 1.3rem }
+
+  .toasts { --toasts-inset: auto 12px 12px auto; max-width: calc(100vw - var(--stage-width) - 48px) }
+  .shop > .alert { padding: 6px 8px; font-size: 0.8rem; line-height: 1.3 }
+  .words { gap: 5px; font-size: 0.85rem; line-height: 1.3 }
+  .words h2 { font-size: 1.2rem }
+  .words .segmented button { padding: 0 }
+  .marks { gap: 4px }
+  .marks span { width: 14px }
+}
