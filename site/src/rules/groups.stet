@@ -50,7 +50,6 @@ fn Group.holds(self, setting: Setting, table: Confusions) -> Bool {
       >= table.box_sum(setting, setting, 1, table.size))
   claim result == not @is_mostly_outside(setting, table)
 
-  proof box_counts_answers(table, setting, setting, @first, @last)
   proof box_counts_answers(table, setting, setting, 1, table.size)
   proof calls_are_in_or_out(table.answers, self, setting)
   2 * table.answers.count(answer => answer.cut == setting and @has(answer.called))
@@ -147,6 +146,7 @@ pub proof fn one_name_means_one_group(table: Confusions, a: Setting, b: Setting,
 
   claim every group in finest_split(table) { group.has(a) == group.has(b) }
 
+  // Each setting's group has to have the number.
   spec split = finest_split(table)
   prove every group in split {
     if group.has(a) { group.has(number) }
@@ -156,6 +156,7 @@ pub proof fn one_name_means_one_group(table: Confusions, a: Setting, b: Setting,
     if group.has(b) { group.has(number) }
   }
 
+  // Both settings have a group, and only one group can have the number.
   prove any group in split { group.has(a) }
   prove any group in split { group.has(b) }
   prove every j in 0..split.size {
