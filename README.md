@@ -23,7 +23,7 @@ It's written in Stet, whose pages are experimental. It has been tried only in Ch
 3. **The receipt counts each round's latest block,** and not its best, so a worse try lowers the headline.
 4. **A lesson's lineup is in order,** and the words with it announce that it runs from thin to thick. When position is the cue, the slices lie in their three places, and the words say that each set of three does.
 5. **A phone held sideways matters.** At 844 by 390 and 667 by 375, the paper, the prompt and every key are in view together, all through a block and the warm-up. Slices are smaller there, but in any one window a thickness is the same size in a lesson and in its block.
-6. **A shift that an earlier page saved still opens,** and its tables are scored by today's rule. If that changes your own dial, your score on the old one is dropped. A cue that was saved without its plain figure is judged against the nine in that save, and keeps that from then on.
+6. **A shift that an earlier page saved still opens,** and its tables are scored by today's rule. If that changes your own dial, your score on the old one is dropped. A cue that was saved without its plain figure is judged against the nine in that save, and keeps that from then on. The earlier page leaves those figures out whenever it saves, so that also goes for a tab that still has it open.
 7. **If a saved shift can't be read, you're told so,** and that this is a new one. Its text is kept.
 
 The owner accepts the limits for saves edited by hand, two tabs and a crash, which are under "Not checked" below.
@@ -48,7 +48,7 @@ It's also proved, on Stet's experimental model of a page, that the function that
 
 **Checked at run time.** A saved shift is checked as it's read: its dials must rise, and its tables must be whole, with equal rows. If it fails, you get a new shift, and a message says so until you finish the warm-up or a block. At the next save, the old text is kept under the key `shift.unread`.
 
-**Not checked.** The browser's random draws are taken to be unpredictable. A save that was edited by hand can pair a score on one of the shop's dials with the wrong round. If two tabs save within a few milliseconds of each other, one result can be lost, since a browser has no lock on that storage. A browser that crashes can lose a result that it has only just saved.
+**Not checked.** The browser's random draws are taken to be unpredictable. A save that was edited by hand can pair a score with another dial than its round's. If two tabs save within a few milliseconds of each other, one result can be lost, since a browser has no lock on that storage. A browser that crashes can lose a result that it has only just saved.
 
 ## Choices where the brief is silent
 

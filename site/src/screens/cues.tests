@@ -1,4 +1,4 @@
-import test_tabs { BrowserTab, css, open_tab }
+import test_tabs { BrowserTab, css, open_tab, wait }
 import ../apprentice {
   Seen, after_nine, all_right, blurred_nine, nine_dial, one_slip_each, play_block, receipt_lines,
   replay_nine, slices_on_paper, start_block,
@@ -141,6 +141,20 @@ test "a newer figure on the nine is mentioned if it's lower too, but not if it's
   tab.click("Second cue")
   expect tab.texts(css(".bar strong")) == ["16", "27"]
   expect not tab.has_text(css(".verdict"), "latest")
+}
+
+test "a cue is judged against a nine that another tab finishes in the middle of its block" {
+  set_time_limit(2m)
+  first = at_cue("Stripes")
+  start_block(first)
+  replay_nine(open_tab("/"), all_right)
+  for _ in 0..36 {
+    first.press("1")
+    wait(2s)
+  }
+
+  expect first.texts(css(".bar strong")) == ["36", "4"]
+  expect receipt_lines(open_tab("/")).last() == "Adding stripes: hurt (36 to 4)"
 }
 
 test "the cues wait for the full dial" {
