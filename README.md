@@ -5,7 +5,7 @@ Telling two slices of bacon apart is easy, but naming one alone is surprisingly 
 1. **Warm up** by picking the thicker of two neighboring slices.
 2. **Learn a dial** of 3, 5, 7 and then 9 settings. Call each slice's number, by clicking or typing it.
 3. **Read your table of confusions** after each block, which shows how many settings you really kept apart.
-4. **Try your own dial,** which merges the neighbors that you couldn't hold.
+4. **Fit your own dial,** which starts by merging the neighbors that you couldn't hold. Merge more until you can hold it, and then split a setting to stretch it.
 5. **Add a second cue** (stripes, length or position) and see whether it helps. Then take your receipt.
 
 Finished blocks are saved in your browser, and nothing is sent anywhere. If the browser won't save them, you can keep playing, and a warning shows between blocks until a save works. If another tab saves meanwhile, this one can't save again until it's reloaded.
@@ -20,13 +20,31 @@ It's written in Stet, whose pages are experimental. It has been tried only in Ch
 
 1. **Every setting in a group has to pass.** A run of neighbors is kept apart if at least three of its slices in four were called within it, and so were at least half of each setting's own. Exactly half is enough. So calling each of the nine one too high scores 1, and a border can still fall between two neighbors that were each called half and half.
 2. **A cue keeps the verdict that it first got.** It's judged against the block on the nine that was your latest when the cue's block finished, and keeps both figures until you replay that cue. If your latest figure on the nine is different, the cue's results say so. The receipt gives both, as in "helped (16 to 27)".
-3. **The receipt counts each round's latest block,** and not its best, so a worse try lowers the headline.
+3. **The receipt counts each round's latest block,** and not its best, so a worse try lowers the headline. For your own dial, that's the latest block on the dial that the receipt prints, if there is one.
 4. **A lesson's lineup is in order,** and the words with it announce that it runs from thin to thick. When position is the cue, the slices lie in their three places, and the words say that each set of three does.
 5. **A phone held sideways matters.** At 844 by 390 and 667 by 375, the paper, the prompt and every key are in view together, all through a block and the warm-up. Slices are smaller there, but in any one window a thickness is the same size in a lesson and in its block.
-6. **A shift that an earlier page saved still opens,** and its tables are scored by today's rule. If that changes your own dial, your score on the old one is dropped. A cue that was saved without its plain figure is judged against the nine in that save, and keeps that from then on. The earlier page leaves those figures out whenever it saves, so that also goes for a tab that still has it open.
+6. **A shift that an earlier page saved still opens,** and its tables are scored by today's rule. If that changes your own dial, your score on the old one is dropped, and otherwise it counts as your first block on that dial. A cue that was saved without its plain figure is judged against the nine in that save, and keeps that from then on. An earlier page leaves out what it doesn't know whenever it saves, so that also goes for a tab that still has it open. Such a save loses your dials and their blocks.
 7. **If a saved shift can't be read, you're told so,** and that this is a new one. Its text is kept.
 
-The owner accepts the limits for saves edited by hand, two tabs and a crash, which are under "Not checked" below.
+The owner accepts the limits for saves edited by hand, two tabs and a crash, which are under "Not checked" below, and the choices for lineups, short windows and a tab that runs an older page.
+
+## Your own dial
+
+These must always hold:
+
+- A dial is called confirmed only if your last two blocks on that very dial kept every setting apart.
+- However you merge and split, your dial has two to eight settings, which are unbroken runs that cover the shop's nine once, in order.
+- Only finishing a block on a dial, or starting a new shift, changes that dial's scores.
+
+And this is how it's fitted:
+
+- **You have one current dial,** which starts as the proposal. Each setting is cut midway between the ends of its run. The lesson shows the runs, and says how the dial came about.
+- **It's confirmed** exactly when your last two finished blocks on it each kept all of its settings apart. Blocks on other dials don't matter, and a later miss takes that away. The results say that it's confirmed, or how many good blocks it needs.
+- **Merging** is offered with the results, if your latest block on it didn't keep all apart. Each box becomes one setting. If they all ran together you get 1–5 and 6–9, and on that dial there's no offer.
+- **Splitting** is offered on a confirmed dial of up to seven settings, for each that stands for two or more of the shop's. The thicker half gets the odd one. Nothing merges or splits unless you ask, and the dial that results becomes current and opens on its lesson.
+- **Your list** has each dial that you've finished a block on, the current one and the latest proposal, largest first. You can make any of them current, and it still has its blocks.
+- **Replaying the nine** drops nothing. If it changes the proposal, the new one becomes current.
+- **The receipt prints** your confirmed dial with the most settings, and in a tie the one that you played last. If none is confirmed, it prints the current one. It says which it is.
 
 ## The rules, and how each is checked
 
@@ -60,7 +78,7 @@ It's also proved, on Stet's experimental model of a page, that the function that
 - **The table is hidden during a block,** since its row totals would show which settings are still to come.
 - **Single slices,** in lessons and in blocks, land anywhere unless position is the cue.
 - **In a short, wide window,** up to 500 pixels high, the paper and its keys stay at the left, and the words go beside them. The awning, the title and the slicer aren't shown. Tests in Chromium measure this at the two sizes above.
-- **A block that's stopped or reloaded is dropped.** A finished one replaces that round's last. If that changes your own dial, your score on the old one goes too, and a block on it that's under way in another tab isn't scored.
+- **A block that's stopped or reloaded is dropped.** A finished one replaces that round's last, except on your own dials, which each keep their last two. A block on your own dial isn't scored if another tab has made a different one current by the time that it ends.
 - **The task is visual.** The controls work by keyboard and the results are text, but a slice's description can't give its thickness away.
 
 ## The code
