@@ -1,10 +1,12 @@
 // Reads a table of confusions: into how many runs of neighbors can the dial be split, so that she
 // keeps each run apart from the rest?
+import json { Json }
 import ./confusions { Answer, Confusions, box_counts_answers }
 import ./dial { Setting }
 
 // The settings from `first` to `last`, with none left out between them.
 pub data Group { first: Setting, last: Setting } where first <= last
+pub Group is Json
 
 pub fn Group.has(self, setting: Setting) -> Bool { @first <= setting <= @last }
 

@@ -39,10 +39,10 @@ pub fn propose(house: Dial, table: Confusions) -> Proposal {
   claim (result.basis == :everything_kept) == (score >= house.size())
 
   (groups, basis) = choose_groups(table)
-  Proposal { dial: merge(house, groups), groups, basis }
+  Proposal { dial: cut_midway(house, groups), groups, basis }
 }
 
-spec fn is_midway(middle: Int, thin: Int, thick: Int) -> Bool {
+pub spec fn is_midway(middle: Int, thin: Int, thick: Int) -> Bool {
   0 <= (thick - middle) - (middle - thin) <= 1
 }
 
@@ -87,7 +87,7 @@ fn closest_pair(table: Confusions) -> Int {
 }
 
 // Each new setting is in the middle of its group, as far as it can be from both of its edges.
-fn merge(house: Dial, groups: [Group]) -> Dial {
+pub fn cut_midway(house: Dial, groups: [Group]) -> Dial {
   proved require covers(groups, house.size()) and 2 <= groups.size <= house.size()
 
   claim result.size() == groups.size

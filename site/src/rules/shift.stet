@@ -3,13 +3,15 @@ import json { Json }
 import ./block { Block, finished_rows_are_equal, repeats }
 import ./confusions { Confusions }
 import ./dial { Dial, DialSize, most_settings }
+import ./fitting { Fitting, Scores }
 import ./groups { Group, finest_split, is_clear_split }
 import ./look { Cue }
+import ./own_dial { OwnDial }
 import ./pairs { PairsRight }
 import ./proposal { Proposal, propose }
 import ./verdict { Comparison, Score }
 
-// `own` is played on the proposed dial. The cues are tried on the full dial, so that the only thing
+// `own` is played on her current dial. The cues are tried on the full dial, so that the only thing
 // that differs from `nine` is the cue.
 pub table Round | title: Str        | house_size: DialSize? | cue: Cue? {
   three         | "3 settings"      | 3                     | none
@@ -60,9 +62,11 @@ pub fn Outcome.kept_apart(self) -> Size {
 
 pub type Shift {
   pub readonly pairs_right: PairsRight? = none,
+  // Her own dials' blocks are in `fitting`. Only an earlier page's save has one here.
   outcomes: Map<Round, Outcome>,
   // For each cue that she has played, how many she'd named on the nine when its block finished.
   plain_scores: Map<Round, Score> = Map(),
+  pub readonly fitting: Fitting = Fitting(),
 }
   claim if @outcomes.get(:nine) is some(full) { full.dial.size() == most_settings }
   // No change leaves a score beside a dial that it wasn't earned on. This isn't a claim on the
@@ -74,34 +78,52 @@ pub type Shift {
   claim every method except [record] {
     every round: Round { @comparison(round) == old @comparison(round) }
   }
+  // Only a block can change the scores on one of her own dials, and `record` says which.
+  claim every method except [record] {
+    every own: OwnDial { @fitting.scores(own) == old @fitting.scores(own) }
+  }
 
 pub Shift is Json
 
 // Every score is on the dial that its round has now.
 spec fn Shift.has_no_stale_score(self) -> Bool {
   every round: Round {
-    if @outcomes.get(round) is some(outcome) { @dial_for(round) == outcome.dial }
+    if @outcome(round) is some(outcome) { @dial_for(round) == outcome.dial }
   }
 }
 
 pub fn Shift.new() -> Shift {
   claim result.has_no_stale_score()
+  claim every own: OwnDial { result.fitting.scores(own) is none }
 
   Shift { outcomes: Map() }
 }
 
 // Returns none if the text isn't a saved shift. An earlier page may have proposed another dial for
-// the same table, and didn't save a cue's plain score.
+// the same table, kept just one block on her own dial, and didn't save a cue's plain score.
 pub fn Shift.from_saved(text: Str) -> Shift? {
   claim (result is none) == (json.try_decode<Shift>(text) is none)
 
-  // Her own dial's score goes exactly when that's no longer her dial, and nothing else is lost.
+  // The other rounds are as they were saved, and so is her choice of dial.
   claim if json.try_decode<Shift>(text) is some(saved) and result is some(shift) {
-    shift.pairs_right == saved.pairs_right and every round: Round {
-      if round == :own and saved.outcome(:own)?.dial != saved.dial_for(:own) {
-        shift.outcome(round) is none
+    shift.pairs_right == saved.pairs_right
+      and shift.current_dial() == saved.current_dial()
+      and every round: Round {
+        round == :own or shift.outcome(round) == saved.outcome(round)
+      }
+  }
+
+  // Each of her dials keeps its scores. An earlier page's block is her first on the proposal, if
+  // that's the dial that it was played on, and otherwise it's dropped.
+  claim if json.try_decode<Shift>(text) is some(saved) and result is some(shift) {
+    every own: OwnDial {
+      if saved.outcomes.get(:own) is some(first)
+          and saved.proposed_dial() == own
+          and first.dial == own.dial()
+          and saved.fitting.scores(own) is none {
+        shift.fitting.scores(own) == Scores { previous: none, latest: first }
       } else {
-        shift.outcome(round) == saved.outcome(round)
+        shift.fitting.scores(own) == saved.fitting.scores(own)
       }
     }
   }
@@ -123,7 +145,13 @@ pub fn Shift.from_saved(text: Str) -> Shift? {
   }
 
   var shift = try json.try_decode<Shift>(text)
-  shift.drop_score_on_old_dial()
+  if shift.outcomes.swap_remove(:own) is some(first)
+      and shift.proposed_dial() is some(own)
+      and first.dial == own.dial()
+      and shift.fitting.scores(own) is none {
+    shift.fitting.record(own, first)
+  }
+
   plain = shift.outcome(:nine)?.table.right() else return shift
   for round in Round.all {
     if round.cue is not none and shift.outcomes.has(round) and not shift.plain_scores.has(round) {
@@ -134,7 +162,10 @@ pub fn Shift.from_saved(text: Str) -> Shift? {
   shift
 }
 
-pub fn Shift.outcome(self, round: Round) -> Outcome? { @outcomes.get(round) }
+// The round's latest block. For her own dial, that's the latest on the current one.
+pub fn Shift.outcome(self, round: Round) -> Outcome? {
+  if round == :own { @fitting.scores(try @current_dial())?.latest } else { @outcomes.get(round) }
+}
 
 // This is none unless the round has a cue, and she has played it.
 pub fn Shift.comparison(self, round: Round) -> Comparison? {
@@ -146,7 +177,7 @@ pub fn Shift.comparison(self, round: Round) -> Comparison? {
 
 pub fn Shift.proposal(self) -> Proposal? {
   // It comes from the latest block on the nine with no cue, and from nothing else.
-  claim match @outcome(:nine) {
+  claim match @outcomes.get(:nine) {
     some(full) => result == propose(full.dial, full.table)
     none => result is none
   }
@@ -154,6 +185,15 @@ pub fn Shift.proposal(self) -> Proposal? {
   full = try @outcomes.get(:nine)
   propose(full.dial, full.table)
 }
+
+pub fn Shift.proposed_dial(self) -> OwnDial? {
+  claim result?.runs == @proposal()?.groups
+
+  OwnDial((try @proposal()).groups)
+}
+
+// This is none until she has played the nine.
+pub fn Shift.current_dial(self) -> OwnDial? { @proposed_dial() }
 
 // This is none while the round is locked. Her own dial and the cues both build on the full dial's
 // table, so they wait for it.
@@ -166,11 +206,11 @@ pub fn Shift.dial_for(self, round: Round) -> Dial? {
       :five => dial == Dial.house(5)
       :seven => dial == Dial.house(7)
       :nine | :stripes | :length | :position => dial == Dial.house(9)
-      :own => dial == @proposal()?.dial
+      :own => dial == @current_dial()?.dial()
     }
   }
 
-  size = round.house_size else return @proposal()?.dial
+  size = round.house_size else return @current_dial()?.dial()
   if round.cue is not none and not @outcomes.has(:nine) { return none }
   Dial.house(size)
 }
@@ -189,24 +229,28 @@ pub fn Shift.record(edit self, round: Round, block: Block) -> Bool {
   claim if result { @outcome(round) == Outcome.of(block) } else { identical(self, old self) }
   claim @pairs_right == old @pairs_right
 
-  // Every other score stays as it was, unless this is a block on the nine that changes her dial.
-  // Then her score on the old dial goes.
+  // A block never costs her another round's score.
   claim every other: Round {
-    if result
-        and round == :nine
-        and other == :own
-        and (old @outcome(:own))?.dial != @dial_for(:own) {
-      @outcome(other) is none
+    other == round or other == :own or @outcome(other) == old @outcome(other)
+  }
+
+  // A block on her own dial becomes the latest of that dial's two. No block, not even one on the
+  // nine, changes any other dial's scores.
+  claim every own: OwnDial {
+    if result and round == :own and own == old @current_dial() {
+      @fitting.scores(own)?.latest == Outcome.of(block)
+        and @fitting.scores(own)?.previous == (old @fitting.scores(own))?.latest
     } else {
-      other == round or @outcome(other) == old @outcome(other)
+      @fitting.scores(own) == old @fitting.scores(own)
     }
   }
 
-  // A block never costs her another round's score on a dial that's still hers.
-  claim every other: Round {
-    if old @outcome(other) is some(earned) and other != round and @dial_for(other) == earned.dial {
-      @outcome(other) == earned
-    }
+  // Her dial changes only if the proposal does, and then it's the new proposal.
+  claim round == :nine or @proposed_dial() == old @proposed_dial()
+  claim if @proposed_dial() == old @proposed_dial() {
+    @current_dial() == old @current_dial()
+  } else {
+    @current_dial() == @proposed_dial()
   }
 
   // A cue's block is judged against her latest on the nine, and no block changes another's figures.
@@ -220,16 +264,16 @@ pub fn Shift.record(edit self, round: Round, block: Block) -> Bool {
   }
 
   if block.cue != round.cue or @dial_for(round) != block.dial { return false }
-  @outcomes[round] = Outcome.of(block) else return false
+  outcome = Outcome.of(block) else return false
+  if round == :own {
+    @fitting.record(@current_dial() else return false, outcome)
+    return true
+  }
+
+  @outcomes[round] = outcome
   if round.cue is not none and @outcome(:nine) is some(full) {
     @plain_scores[round] = full.table.right()
   }
 
-  if round == :nine { @drop_score_on_old_dial() }
   true
-}
-
-// A score on her old dial says nothing about a new one.
-fn Shift.drop_score_on_old_dial(edit self) {
-  if @outcome(:own)?.dial != @dial_for(:own) { @outcomes.swap_remove(:own) }
 }

@@ -24,13 +24,15 @@ test "a block is refused if it's unfinished, or isn't this round's" {
   expect shift == after_nine("222555888")
 }
 
-test "a score on her own dial lasts for as long as that's the dial proposed" {
+test "a score on her own dial shows while that's her dial, and is still there when it comes back" {
   var shift = after_nine("222555888")
   expect shift.record(:own, played(Dial([22, 40, 58]), "123"))
   expect shift.record(:nine, played(Dial.house(9), "111444777"))
   expect shift.outcome(:own)?.kept_apart() == 3
   expect shift.record(:nine, played(Dial.house(9), "122555888"))
   expect shift.outcome(:own) is none
+  expect shift.record(:nine, played(Dial.house(9), "222555888"))
+  expect shift.outcome(:own)?.kept_apart() == 3
 }
 
 test "a block on any other round leaves her score on her own dial" {
@@ -48,6 +50,21 @@ test "a saved shift reads back, unless its rows have been made unequal" {
   saved = json.encode(shift)
   expect json.try_decode<Shift>(saved) == shift
   expect json.try_decode<Shift>(saved.replace(`"cut":1`, `"cut":2`)) is none
+}
+
+test "a saved dial is refused unless its runs cover the nine, and its blocks are on it" {
+  var shift = after_nine("222555888")
+  expect shift.record(:own, played(Dial([22, 40, 58]), "123"))
+  saved = json.encode(shift)
+  expect Shift.from_saved(saved) == shift
+
+  (part, broken) = each(
+    (`"first":1`, `"first":2`),
+    (`"last":3`, `"last":4`),
+    (`"last":9`, `"last":8`),
+    (`[22,40,58]`, `[22,40,61]`),
+  )
+  expect Shift.from_saved(saved.replace(part, broken)) is none
 }
 
 // Each block is a round, and how many settings she can hold while she plays it.

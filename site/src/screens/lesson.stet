@@ -20,11 +20,6 @@ pub view Lesson(round: Round, dial: Dial) {
       <h2 id="heading" tabindex="-1">{heading(round)}</h2>
       <Advice round={round}/>
       <Announcement cue={round.cue}/>
-      if round == :nine and progress.shift.outcome(:own) is not none {
-        <p class="finding">
-          "If a new block changes your own dial, your score on the old one is dropped."
-        </p>
-      }
     </div>
     <div class="stage">
       if counter.sample is some(sample) {

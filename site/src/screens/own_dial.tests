@@ -1,6 +1,6 @@
 import test_tabs { BrowserTab, css, open_tab, role, wait }
 import ../apprentice {
-  after_nine, all_right, blurred_dial, blurred_nine, nine_dial, numbers_in, play_block,
+  after_nine, all_right, blurred_dial, blurred_nine, nine_dial, numbers_in, play_block, replay_nine,
   slices_on_paper, start_block,
 }
 
@@ -84,16 +84,21 @@ test "a block isn't scored if another tab changes her dial in the middle of it" 
   expect first.is_visible("Call 32 slices") and first.count(css(".matrix")) == 0
 }
 
-test "replaying the full dial warns that a new dial drops her score, and then it does" {
+test "replaying the full dial gives no warning, and drops no score" {
   set_time_limit(2m)
   tab = after_nine(blurred_nine)
   tab.click("Your dial")
   play_block(tab, blurred_dial, all_right)
   tab.click("9 settings")
   tab.click("Try again")
-  expect tab.has_text(css(".words"), "your score on the old one is dropped")
+  expect tab.is_visible("The full dial") and not tab.has_text(css(".words"), "dropped")
 
   play_block(tab, nine_dial, all_right)
   tab.click("Your dial")
   expect tab.is_visible("Call 32 slices")
+
+  replay_nine(tab, blurred_nine)
+  tab.reload()
+  tab.click("Your dial")
+  expect tab.is_visible("You kept all 5 apart")
 }

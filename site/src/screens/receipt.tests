@@ -4,7 +4,7 @@ import ../apprentice {
   after_nine, all_right, blurred_dial, blurred_nine, five_dial, nine_dial, play_block, play_warm_up,
   three_dial,
 }
-import ../rules/dial { Setting }
+import ../rules/dial { Dial, Setting }
 import ../rules/helpers { played }
 import ../rules/shift { Round, Shift }
 
@@ -91,21 +91,21 @@ type History = List<(Round, Setting)> where it.size <= 12
 
 test "after any blocks, the receipt's figure is what it says that it is" (history: History) {
   set_time_limit(2m)
-  var shift = Shift(), latest = Map<Round, Int>(), best_ever = 0
+  var shift = Shift(), latest = Map<Round, Int>(), on_own = Map<Dial, Int>(), best_ever = 0
   for (round, held) in history {
     dial = shift.dial_for(round) else continue
-    own_dial = shift.dial_for(:own)
 
     // She gives every setting from `held` upward the same number, and names the rest exactly.
     calls = List.filled_by(dial.size(), i => "{min(i + 1, held)}").join("")
     expect shift.record(round, played(dial, calls, cue: round.cue))
     if round.cue is not none { continue }
 
-    latest[round] = min(held, dial.size())
-    best_ever = max(best_ever, min(held, dial.size()))
-    if shift.dial_for(:own) != own_dial { latest.swap_remove(:own) }
+    score = min(held, dial.size())
+    if round == :own { on_own[dial] = score } else { latest[round] = score }
+    best_ever = max(best_ever, score)
   }
 
+  if shift.dial_for(:own) is some(dial) and on_own.get(dial) is some(score) { latest[:own] = score }
   most = latest.values().max() else return
   tab = open_blank_tab()
   tab.store(:local, "shift", json.encode(shift))
