@@ -78,6 +78,9 @@ pub const blurred_nine: List<Text> = [
 
 pub const blurred_dial = [16, 22, 31, 43, 58]
 
+// This is what a perfect nine gives her.
+pub const eight_dial = [16, 22, 28, 34, 40, 46, 52, 61]
+
 // She gets 27 of 36 right.
 pub const one_slip_each: List<Text> = [
   "1112", "2223", "3334", "4445", "5556", "6667", "7778", "8889", "9998",
@@ -97,8 +100,12 @@ pub fn after_nine(rows: [Str]) -> BrowserTab {
 
 pub fn replay_nine(tab: BrowserTab, rows: [Str]) {
   tab.click("9 settings")
+  play_again(tab, nine_dial, rows)
+}
+
+pub fn play_again(tab: BrowserTab, dial: [Int], rows: [Str]) {
   tab.click("Try again")
-  play_block(tab, nine_dial, rows)
+  play_block(tab, dial, rows)
 }
 
 pub fn thicker_letter(tab: BrowserTab) -> Text {
@@ -126,3 +133,6 @@ pub fn receipt_lines(tab: BrowserTab) -> List<Text> {
   tab.click("Receipt")
   tab.texts(css(".slip dt, .slip dd")).chunks(2).map(line => line.join(": "))
 }
+
+// What the results say about whether her dial is confirmed.
+pub fn confirmation(tab: BrowserTab) -> Text { tab.texts(css(".confirmation strong")).join("") }

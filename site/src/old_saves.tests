@@ -3,7 +3,7 @@
 import test_tabs { css }
 import ./apprentice {
   all_right, blurred_nine, nine_dial, one_slip_each, one_too_high, replay_nine, open_saved,
-  receipt_lines, slices_on_paper, table_rows, three_dial,
+  confirmation, eight_dial, play_again, receipt_lines, slices_on_paper, table_rows, three_dial,
 }
 
 with test_tabs
@@ -42,8 +42,9 @@ test "an old table is scored by today's rule, and a score on the dial that it us
   expect receipt_lines(tab) == [
     "Named on full dial: 4 of 36",
     "Most kept apart: 1",
-    "Your setting 1: 2.8 mm",
-    "Your setting 2: 5.5 mm",
+    "Your dial: not yet confirmed",
+    "Your setting 1: 2.8 mm (shop 1–5)",
+    "Your setting 2: 5.5 mm (shop 6–9)",
   ]
   expect tab.texts(css(".overview tbody td")) == ["9 settings", "1 of 9", "4 of 36 (11%)"]
 }
@@ -60,10 +61,9 @@ test "the score that went stays gone, even if she earns that dial again, and the
 }
 
 test "an old score on a dial that's still hers is kept" {
-  own_dial = [16, 22, 28, 34, 40, 46, 52, 61]
   tab = open_saved(old_shift([
     old_block("nine", nine_dial, all_right),
-    old_block("own", own_dial, all_right),
+    old_block("own", eight_dial, all_right),
   ]))
   tab.click("Receipt")
   expect tab.texts(css(".overview tbody td")).chunks(3).map(row => row.join(" | "))
@@ -88,4 +88,24 @@ test "an old cue is judged against the nine in that save, and keeps that" {
   tab.reload()
   expect receipt_lines(tab).has("Named on full dial: 36 of 36")
   expect receipt_lines(tab).last() == "Adding stripes: helped (16 to 27)"
+}
+
+test "an old block on her own dial is her first on it, so one more good one confirms it" {
+  set_time_limit(2m)
+  saved = old_shift([
+    old_block("nine", nine_dial, all_right),
+    old_block("own", eight_dial, all_right),
+    old_block("stripes", nine_dial, one_slip_each),
+  ])
+
+  // The page before this one saved a cue's plain figure too.
+  tab = open_saved(saved[..saved.size - 1] + each("}", `,"plain_scores":[["stripes",36]]}`))
+  tab.reload()
+  tab.click("Your dial")
+  expect confirmation(tab) == "This dial needs one more good block."
+
+  play_again(tab, eight_dial, all_right)
+  expect confirmation(tab) == "This dial is confirmed."
+  expect receipt_lines(tab).has("Your dial: confirmed")
+  expect receipt_lines(tab).last() == "Adding stripes: hurt (36 to 27)"
 }

@@ -3,13 +3,15 @@ import json { Json }
 import ./own_dial { OwnDial }
 import ./shift { Outcome }
 
-// Her last two blocks on one dial. Nothing depends on any before those.
-pub data Scores { previous: Outcome?, latest: Outcome }
+// Her last two blocks on one dial. Nothing depends on any before those. `turn` says when the latest
+// came, among her blocks on all of her dials.
+pub data Scores { previous: Outcome?, latest: Outcome, turn: Int }
 pub Scores is Json
 
-pub type Fitting { played: Map<OwnDial, Scores> = Map() }
+pub type Fitting { played: Map<OwnDial, Scores> = Map(), turns: Int = 0 }
   // A score is only ever beside the dial that it was earned on.
   claim every own, scores in @played { are_on(scores, own) }
+  claim every _, scores in @played { scores.turn <= @turns }
 
 pub Fitting is Json
 
@@ -30,8 +32,49 @@ pub fn Fitting.scores(self, own: OwnDial) -> Scores? { @played.get(own) }
 pub fn Fitting.record(edit self, own: OwnDial, outcome: Outcome) {
   proved require outcome.dial == own.dial()
 
-  claim @scores(own) == Scores { previous: (old @scores(own))?.latest, latest: outcome }
+  claim @scores(own)?.latest == outcome and @scores(own)?.previous == (old @scores(own))?.latest
+  claim @is_last_played(own)
   claim every other: OwnDial { other == own or @scores(other) == old @scores(other) }
 
-  @played[own] = Scores { previous: @scores(own)?.latest, latest: outcome }
+  @turns += 1
+  @played[own] = Scores { previous: @scores(own)?.latest, latest: outcome, turn: @turns }
+}
+
+pub spec fn Fitting.is_last_played(self, own: OwnDial) -> Bool {
+  @scores(own) is some(last)
+    and every other, scores in @played { other == own or scores.turn < last.turn }
+}
+
+// How many good blocks in a row it would take to confirm the dial.
+pub fn Fitting.blocks_needed(self, own: OwnDial) -> Int {
+  claim 0 <= result <= 2
+  claim (result < 2) == (@scores(own)?.latest.keeps_all_apart() == true)
+
+  scores = @scores(own) else return 2
+  if not scores.latest.keeps_all_apart() { return 2 }
+  if scores.previous?.keeps_all_apart() == true { 0 } else { 1 }
+}
+
+pub fn Fitting.is_confirmed(self, own: OwnDial) -> Bool {
+  claim result
+    == (@scores(own) is some(scores)
+      and scores.previous is some(previous)
+      and previous.kept_apart() == own.size()
+      and scores.latest.kept_apart() == own.size())
+
+  @blocks_needed(own) == 0
+}
+
+// The confirmed dial with the most settings, and in a tie the one that she played last.
+pub fn Fitting.best_confirmed(self) -> OwnDial? {
+  claim if result is some(best) { @is_confirmed(best) }
+  claim every own: OwnDial {
+    if @is_confirmed(own) {
+      result is some(best)
+        and own.size() <= best.size()
+        and (own.size() < best.size() or @played[own].turn <= @played[best].turn)
+    }
+  }
+
+  @played.keys().filter(own => @is_confirmed(own)).max_by(own => (own.size(), @played[own].turn))
 }

@@ -3,7 +3,7 @@ import json { Json }
 import ./block { Block, finished_rows_are_equal, repeats }
 import ./confusions { Confusions }
 import ./dial { Dial, DialSize, most_settings }
-import ./fitting { Fitting, Scores }
+import ./fitting { Fitting }
 import ./groups { Group, finest_split, is_clear_split }
 import ./look { Cue }
 import ./own_dial { OwnDial }
@@ -59,6 +59,8 @@ pub fn Outcome.kept_apart(self) -> Size {
 
   finest_split(@table).size
 }
+
+pub fn Outcome.keeps_all_apart(self) -> Bool { @kept_apart() == @dial.size() }
 
 pub type Shift {
   pub readonly pairs_right: PairsRight? = none,
@@ -121,7 +123,9 @@ pub fn Shift.from_saved(text: Str) -> Shift? {
           and saved.proposed_dial() == own
           and first.dial == own.dial()
           and saved.fitting.scores(own) is none {
-        shift.fitting.scores(own) == Scores { previous: none, latest: first }
+        shift.fitting.scores(own) is some(scores)
+          and scores.previous is none
+          and scores.latest == first
       } else {
         shift.fitting.scores(own) == saved.fitting.scores(own)
       }
@@ -195,6 +199,17 @@ pub fn Shift.proposed_dial(self) -> OwnDial? {
 // This is none until she has played the nine.
 pub fn Shift.current_dial(self) -> OwnDial? { @proposed_dial() }
 
+// The dial that goes on her receipt.
+pub fn Shift.printed_dial(self) -> OwnDial? {
+  claim if any own: OwnDial { @fitting.is_confirmed(own) } {
+    result is not none and result == @fitting.best_confirmed()
+  } else {
+    result == @current_dial()
+  }
+
+  if @fitting.best_confirmed() is some(best) { best } else { @current_dial() }
+}
+
 // This is none while the round is locked. Her own dial and the cues both build on the full dial's
 // table, so they wait for it.
 pub fn Shift.dial_for(self, round: Round) -> Dial? {
@@ -240,6 +255,7 @@ pub fn Shift.record(edit self, round: Round, block: Block) -> Bool {
     if result and round == :own and own == old @current_dial() {
       @fitting.scores(own)?.latest == Outcome.of(block)
         and @fitting.scores(own)?.previous == (old @fitting.scores(own))?.latest
+        and @fitting.is_last_played(own)
     } else {
       @fitting.scores(own) == old @fitting.scores(own)
     }

@@ -67,6 +67,30 @@ test "a saved dial is refused unless its runs cover the nine, and its blocks are
   expect Shift.from_saved(saved.replace(part, broken)) is none
 }
 
+// The nine's calls make that dial current, and she then plays a perfect block on it.
+fn hold(edit shift: Shift, calls_on_nine: Str) {
+  expect shift.record(:nine, played(Dial.house(9), calls_on_nine))
+  expect shift.record(:own, played(shift.dial_for(:own) else panic("it's open"), "12345678"))
+}
+
+test "the receipt's dial is the largest that's confirmed, and in a tie the one played last" {
+  var shift = Shift()
+  for (calls, printed) in [
+    ("222555888", "1–3, 4–6, 7–9"),  // None is confirmed, so it's the current one.
+    ("122555555", "1, 2–3, 4–9"),
+    ("222555888", "1–3, 4–6, 7–9"),
+    ("123456789", "1–3, 4–6, 7–9"),  // A larger one has just one good block.
+    ("122555555", "1, 2–3, 4–9"),
+    ("222555888", "1–3, 4–6, 7–9"),
+    ("111116666", "1–3, 4–6, 7–9"),
+    ("111116666", "1–3, 4–6, 7–9"),  // A smaller one is confirmed later.
+    ("123456789", "1, 2, 3, 4, 5, 6, 7, 8–9"),
+  ] {
+    hold(edit shift, calls)
+    expect shift.printed_dial()?.label() == printed
+  }
+}
+
 // Each block is a round, and how many settings she can hold while she plays it.
 type History = List<(Round, Setting)> where it.size <= 12
 

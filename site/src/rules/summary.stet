@@ -2,7 +2,7 @@
 import fields
 import ./dial { millimeters }
 import ./pairs { pair_count }
-import ./shift { Round, Shift }
+import ./shift { Outcome, Round, Shift }
 import ./verdict { Verdict, judge }
 
 pub data Played {
@@ -20,7 +20,7 @@ pub Played is fields.Fields
 // The rounds that she has finished, in the shift's order.
 pub fn rounds_played(shift: Shift) -> List<Played> {
   Round.all.filter_map(round => {
-    outcome = try shift.outcome(round)
+    outcome = try counted_block(shift, round)
     Played {
       title: round.title,
       settings: outcome.dial.size(),
@@ -31,6 +31,12 @@ pub fn rounds_played(shift: Shift) -> List<Played> {
       round,
     }
   })
+}
+
+// For her own dial, the receipt goes by the one that it prints, which may not be the current one.
+fn counted_block(shift: Shift, round: Round) -> Outcome? {
+  if round != :own { return shift.outcome(round) }
+  shift.fitting.scores(try shift.printed_dial())?.latest
 }
 
 pub fn most_by_thickness_alone(played: [Played]) -> Int? {
@@ -67,11 +73,15 @@ fn eye_lines(shift: Shift) -> List<Line> {
 }
 
 fn dial_lines(shift: Shift) -> List<Line> {
-  own = shift.dial_for(:own) else return []
-  List.filled_by(own.size(), i => Line {
+  own = shift.printed_dial() else return []
+  dial = own.dial()
+  standing = if shift.fitting.is_confirmed(own) { "confirmed" } else { "not yet confirmed" }
+  settings = List.filled_by(own.size(), i => Line {
     item: "Your setting {i + 1}",
-    amount: millimeters(own.thickness(i + 1)),
+    amount: "{millimeters(dial.thickness(i + 1))} (shop {own.runs[i].label()})",
   })
+
+  [Line { item: "Your dial", amount: standing }] + settings
 }
 
 fn cue_lines(shift: Shift) -> List<Line> {

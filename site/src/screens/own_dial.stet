@@ -27,3 +27,24 @@ pub view AgainstFullDial(table: Confusions) {
     " on your dial, against {full.table.percent_right()}% on the shop's nine."
   </p>
 }
+
+pub view Confirmation() {
+  own = progress.shift.current_dial() else return
+
+  <p class="finding confirmation">
+    match progress.shift.fitting.blocks_needed(own) {
+      0 => {
+        <strong>"This dial is confirmed. "</strong>
+        "Your last two blocks on it kept every setting apart."
+      }
+      1 => {
+        <strong>"This dial needs one more good block. "</strong>
+        "Keep every setting apart again to confirm it."
+      }
+      else => {
+        <strong>"This dial needs two good blocks. "</strong>
+        "Keep every setting apart twice in a row to confirm it."
+      }
+    }
+  </p>
+}

@@ -1,7 +1,7 @@
 import test_tabs { BrowserTab, css, open_tab, role, wait }
 import ../apprentice {
-  after_nine, all_right, blurred_dial, blurred_nine, nine_dial, numbers_in, play_block, replay_nine,
-  slices_on_paper, start_block,
+  after_nine, all_right, blurred_dial, blurred_nine, confirmation, one_slip_each, play_again,
+  receipt_lines, nine_dial, numbers_in, play_block, replay_nine, slices_on_paper, start_block,
 }
 
 with test_tabs
@@ -101,4 +101,26 @@ test "replaying the full dial gives no warning, and drops no score" {
   tab.reload()
   tab.click("Your dial")
   expect tab.is_visible("You kept all 5 apart")
+}
+
+test "two good blocks in a row confirm her dial, and a later miss takes that away" {
+  set_time_limit(2m)
+  miss: List<Text> = ["1111", "2222", "3333", "4455", "5555"]
+  tab = after_nine(blurred_nine)
+  tab.click("Your dial")
+  play_block(tab, blurred_dial, miss)
+  expect confirmation(tab) == "This dial needs two good blocks."
+  play_again(tab, blurred_dial, one_slip_each[..4].list() + ["5554"])
+  expect confirmation(tab) == "This dial needs one more good block."
+  expect receipt_lines(tab).has("Your dial: not yet confirmed")
+
+  tab.click("Your dial")
+  play_again(tab, blurred_dial, all_right)
+  expect confirmation(tab) == "This dial is confirmed."
+  expect receipt_lines(tab).has("Your dial: confirmed")
+
+  tab.click("Your dial")
+  play_again(tab, blurred_dial, miss)
+  expect confirmation(tab) == "This dial needs two good blocks."
+  expect receipt_lines(tab).has("Your dial: not yet confirmed")
 }

@@ -22,6 +22,7 @@ pub view Receipt() {
             "That counts your latest block in each round. You haven't tried the full dial yet. "
           } else {
             "That counts your latest block in each round with no second cue. "
+            "For your own dial, it goes by the one on the receipt. "
           }
           "In 1956, George Miller noticed that people can name only a handful of steps along any "
           "one scale, however many they can tell apart. He called it “the magical number seven”."

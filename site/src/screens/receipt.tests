@@ -44,7 +44,8 @@ test "the table, the stacks and the receipt all show the shift that she played" 
   expect tab.texts(css(".stacks text")) == ["3/3", "5/9", "4/5", "9/9"]
 
   expect tab.texts(css(".slip dd")) == [
-    "7 of 8", "16 of 36", "5", "1.6 mm", "2.2 mm", "3.1 mm", "4.3 mm", "5.8 mm",
+    "7 of 8", "16 of 36", "5", "not yet confirmed", "1.6 mm (shop 1)", "2.2 mm (shop 2)",
+    "3.1 mm (shop 3–4)", "4.3 mm (shop 5–6)", "5.8 mm (shop 7–9)",
     "helped (16 to 36)",
   ]
   tab.click("Copy the receipt")
@@ -55,11 +56,12 @@ test "the table, the stacks and the receipt all show the shift that she played" 
     Named on full dial: 16 of 36
     Most kept apart: 5
 
-    Your setting 1: 1.6 mm
-    Your setting 2: 2.2 mm
-    Your setting 3: 3.1 mm
-    Your setting 4: 4.3 mm
-    Your setting 5: 5.8 mm
+    Your dial: not yet confirmed
+    Your setting 1: 1.6 mm (shop 1)
+    Your setting 2: 2.2 mm (shop 2)
+    Your setting 3: 3.1 mm (shop 3–4)
+    Your setting 4: 4.3 mm (shop 5–6)
+    Your setting 5: 5.8 mm (shop 7–9)
 
     Adding stripes: helped (16 to 36)
     """
@@ -91,7 +93,7 @@ type History = List<(Round, Setting)> where it.size <= 12
 
 test "after any blocks, the receipt's figure is what it says that it is" (history: History) {
   set_time_limit(2m)
-  var shift = Shift(), latest = Map<Round, Int>(), on_own = Map<Dial, Int>(), best_ever = 0
+  var shift = Shift(), latest = Map<Round, Int>(), on_own = List<(Dial, Int)>(), best_ever = 0
   for (round, held) in history {
     dial = shift.dial_for(round) else continue
 
@@ -101,11 +103,20 @@ test "after any blocks, the receipt's figure is what it says that it is" (histor
     if round.cue is not none { continue }
 
     score = min(held, dial.size())
-    if round == :own { on_own[dial] = score } else { latest[round] = score }
+    if round == :own { on_own.push((dial, score)) } else { latest[round] = score }
     best_ever = max(best_ever, score)
   }
 
-  if shift.dial_for(:own) is some(dial) and on_own.get(dial) is some(score) { latest[:own] = score }
+  // Her own dial counts by the largest that's confirmed, or else by the current one.
+  var printed = shift.dial_for(:own), most_confirmed = 0
+  for (dial, _) in on_own {
+    scores = on_own.filter(block => block.0 == dial).map(block => block.1)
+    if scores.ends_with([Int(dial.size()), dial.size()]) and dial.size() >= most_confirmed {
+      (printed, most_confirmed) = (dial, dial.size())
+    }
+  }
+
+  if on_own.last_where(block => block.0 == printed) is some((_, score)) { latest[:own] = score }
   most = latest.values().max() else return
   tab = open_blank_tab()
   tab.store(:local, "shift", json.encode(shift))

@@ -4,7 +4,7 @@ import ../rules/groups { Group, finest_split }
 import ../rules/shift { Outcome, Round }
 import ./cues { CuePicker, DidItHelp }
 import ./matrix { Matrix }
-import ./own_dial { AgainstFullDial }
+import ./own_dial { AgainstFullDial, Confirmation }
 
 pub view Report(round: Round, outcome: Outcome) {
   live table = outcome.table
@@ -16,7 +16,10 @@ pub view Report(round: Round, outcome: Outcome) {
       <p class="eyebrow">"{round.title} · Results"</p>
       <h2 id="heading" tabindex="-1">{headline(@groups.size, @table.size)}</h2>
       <p class="tally">"You named {@table.right()} of {@table.total()} slices exactly."</p>
-      if round == :own { <AgainstFullDial table={@table}/> }
+      if round == :own {
+        <AgainstFullDial table={@table}/>
+        <Confirmation/>
+      }
       if round.cue is not none { <DidItHelp round={round}/> }
       <ul class="groups" aria-label="The groups that you kept apart">
         for group in @groups key group.first {
