@@ -19,8 +19,13 @@ import ./screens/report { Report }
 // The shift is never erased unless she has said yes.
 claim before progress.erase() { dialog.confirm returned true }
 
-// Nor can other code go round that, since these three are the only ones that save.
-claim never uses Storage.set except [progress.erase, progress.record, progress.record_warm_up]
+// Nor can other code go round that, since these four are the only ones that save.
+claim never uses Storage.set except [
+  progress.erase,
+  progress.record,
+  progress.record_warm_up,
+  progress.refit,
+]
 
 // Her results stay in the browser.
 claim never uses network

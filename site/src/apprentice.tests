@@ -8,6 +8,10 @@ pub fn slices_on_paper(tab: BrowserTab) -> List<Seen> {
   List.filled_by(tab.count(css(".rasher")), i => measure(tab, ".rasher:nth-of-type({i + 1})"))
 }
 
+pub fn thicknesses(tab: BrowserTab) -> List<Int> {
+  slices_on_paper(tab).map(slice => slice.thickness)
+}
+
 fn measure(tab: BrowserTab, rasher: Str) -> Seen {
   outline = numbers_in(tab.attribute(css("{rasher} .meat"), "points") else "")
   place = numbers_in(tab.attribute(css(rasher), "transform") else "")

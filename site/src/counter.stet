@@ -2,7 +2,7 @@
 import ./progress
 import ./rules/dial { Dial, Setting }
 import ./rules/sample { Sample }
-import ./rules/shift { Outcome, Round, Shift }
+import ./rules/shift { Outcome, Refit, Round, Shift }
 
 // The stages are the tickets along the top of the page. The cue's round is whichever she picks.
 pub table Stage | label: Str   | round: Round? {
@@ -73,6 +73,13 @@ pub fn choose_cue(chosen: Round) {
 pub fn study_again() {
   @is_studying_again = true
   focus_heading()
+}
+
+// The dial that results opens on its lesson, even if she has played it before.
+pub fn refit(request: Refit) {
+  is_changed = progress.refit(request)
+  lead_to(:own)
+  @is_studying_again = is_changed
 }
 
 pub fn cut_sample(setting: Setting) {

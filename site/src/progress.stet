@@ -2,7 +2,7 @@
 import storage
 import ./rules/block { Block }
 import ./rules/pairs { PairsRight }
-import ./rules/shift { Round, Shift }
+import ./rules/shift { Refit, Round, Shift }
 
 // The slot's own notice stays away once it's dismissed, so the page draws a warning that can't be.
 live saved_shift = storage.slot("shift", Shift(), from_text: Shift.from_saved, shows_notice: false)
@@ -16,5 +16,7 @@ pub fn record_warm_up(right: PairsRight) { @saved_shift.change(it => it.record_w
 pub fn record(round: Round, block: Block) -> Bool {
   @saved_shift.change(it => it.record(round, block))
 }
+
+pub fn refit(request: Refit) -> Bool { @saved_shift.change(it => it.refit(request)) }
 
 pub fn erase() { @saved_shift.set(Shift()) }

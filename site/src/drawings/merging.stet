@@ -1,14 +1,16 @@
 // The shop's dial above hers, with a funnel from each group of old settings to its new one.
-import ../rules/dial { Dial, Thickness, millimeters, thinnest }
+import ../rules/dial { Dial, Thickness, millimeters, most_settings, thinnest }
 import ../rules/groups { Group }
-import ../rules/proposal { Proposal }
+import ../rules/own_dial { OwnDial }
 
-pub view Merging(house: Dial, proposal: Proposal) {
-  <svg class="merging" viewBox="0 0 330 150" role="img" aria-label={in_words(proposal)}>
+const house = Dial.house(most_settings)
+
+pub view Merging(own: OwnDial) {
+  <svg class="merging" viewBox="0 0 330 150" role="img" aria-label={in_words(own)}>
     <text class="label" x="4" y="10">"The shop's dial"</text>
-    for i, group in proposal.groups key i {
-      new_x = x_of(proposal.dial.thickness(i + 1))
-      <path class="funnel" d={funnel(house, group, new_x)}/>
+    for i, group in own.runs key i {
+      new_x = x_of(own.dial().thickness(i + 1))
+      <path class="funnel" d={funnel(group, new_x)}/>
       <circle class="new" cx={new_x} cy="106" r="15"/>
       <text class="new-number" x={new_x} y="106">"{i + 1}"</text>
     }
@@ -21,7 +23,7 @@ pub view Merging(house: Dial, proposal: Proposal) {
 
 fn x_of(thickness: Thickness) -> Int { 21 + 6 * (thickness - thinnest) }
 
-fn funnel(house: Dial, group: Group, new_x: Int) -> Text {
+fn funnel(group: Group, new_x: Int) -> Text {
   left = x_of(house.thickness(group.first)) - 15
   right = x_of(house.thickness(group.last)) + 15
   "M {left} 54 V 32 q 0 -7 7 -7 H {right - 7} q 7 0 7 7 V 54"
@@ -29,11 +31,11 @@ fn funnel(house: Dial, group: Group, new_x: Int) -> Text {
     + " C {new_x - 7} 70 {left} 78 {left} 54 Z"
 }
 
-fn in_words(proposal: Proposal) -> Text {
+fn in_words(own: OwnDial) -> Text {
   List
-    .filled_by(proposal.groups.size, i => {
-      thickness = millimeters(proposal.dial.thickness(i + 1))
-      "Old {proposal.groups[i].label()} becomes {i + 1}, at {thickness}."
+    .filled_by(own.runs.size, i => {
+      thickness = millimeters(own.dial().thickness(i + 1))
+      "Old {own.runs[i].label()} becomes {i + 1}, at {thickness}."
     })
     .join(" ")
 }

@@ -1,4 +1,4 @@
-// How she has done on each of her own dials.
+// Which of her own dials she's on, how she came by each, and how she has done on it.
 import json { Json }
 import ./own_dial { OwnDial }
 import ./shift { Outcome }
@@ -8,10 +8,22 @@ import ./shift { Outcome }
 pub data Scores { previous: Outcome?, latest: Outcome, turn: Int }
 pub Scores is Json
 
-pub type Fitting { played: Map<OwnDial, Scores> = Map(), turns: Int = 0 }
+// How she last came by a dial. `halved` is a merge in which every setting ran together.
+pub type Origin = proposed | merged(from: OwnDial) | halved(from: OwnDial)
+pub Origin is Json
+
+pub type Fitting {
+  // While this is none, as it is in an earlier page's save, she's on the proposal.
+  pub readonly chosen: OwnDial? = none,
+  origins: Map<OwnDial, Origin> = Map(),
+  played: Map<OwnDial, Scores> = Map(),
+  turns: Int = 0,
+}
   // A score is only ever beside the dial that it was earned on.
   claim every own, scores in @played { are_on(scores, own) }
   claim every _, scores in @played { scores.turn <= @turns }
+  // Only finishing a block changes a dial's scores, and `record` says whose.
+  claim every method except [record] { identical(@played, old @played) }
 
 pub Fitting is Json
 
@@ -29,11 +41,20 @@ pub fn Fitting.new() -> Fitting {
 // This is none until she has finished a block on that dial.
 pub fn Fitting.scores(self, own: OwnDial) -> Scores? { @played.get(own) }
 
+pub fn Fitting.origin(self, own: OwnDial) -> Origin { @origins.get(own) else :proposed }
+
+pub fn Fitting.move_to(edit self, own: OwnDial, origin: Origin) {
+  claim @chosen == own and @origin(own) == origin
+
+  @chosen = own
+  @origins[own] = origin
+}
+
 pub fn Fitting.record(edit self, own: OwnDial, outcome: Outcome) {
   proved require outcome.dial == own.dial()
 
   claim @scores(own)?.latest == outcome and @scores(own)?.previous == (old @scores(own))?.latest
-  claim @is_last_played(own)
+  claim @is_last_played(own) and @chosen == old @chosen
   claim every other: OwnDial { other == own or @scores(other) == old @scores(other) }
 
   @turns += 1
@@ -77,4 +98,9 @@ pub fn Fitting.best_confirmed(self) -> OwnDial? {
   }
 
   @played.keys().filter(own => @is_confirmed(own)).max_by(own => (own.size(), @played[own].turn))
+}
+
+// What a merge would make of the dial, which goes by her latest block on it.
+pub fn Fitting.merge_offer(self, own: OwnDial) -> OwnDial? {
+  own.merged((try @scores(own)).latest.table)
 }

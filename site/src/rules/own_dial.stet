@@ -1,8 +1,9 @@
 // One of her own dials. Each of its settings stands for a run of the shop's nine.
 import json { Json }
+import ./confusions { Confusions }
 import ./dial { Dial, most_settings }
-import ./groups { Group, covers }
-import ./proposal { cut_midway, is_midway }
+import ./groups { Group, covers, finest_split }
+import ./proposal { cut_midway, halves, is_midway }
 
 // Two dials with the same runs are the same dial, however she came by them.
 pub type OwnDial { pub readonly runs: List<Group> } where 2 <= runs.size < most_settings
@@ -40,3 +41,33 @@ pub fn OwnDial.dial(self) -> Dial {
 }
 
 pub fn OwnDial.label(self) -> Text { @runs.map(run => run.label()).join(", ") }
+
+// The dial that has a setting for each box of a table on this one. This is none if there's nothing
+// to merge.
+pub fn OwnDial.merged(self, table: Confusions) -> OwnDial? {
+  require table.size == @size()
+
+  spec boxes = finest_split(table)
+  spec two_halves = [Group { first: 1, last: 5 }, Group { first: 6, last: 9 }]
+  claim (result is none) == (boxes.size == @size() or (boxes.size == 1 and @runs == two_halves))
+  claim if boxes.size == 1 and result is some(merged) { merged.runs == two_halves }
+  claim if boxes.size > 1 and result is some(merged) {
+    merged.size() == boxes.size and every i, box in boxes {
+      merged.runs[i].first == @runs[box.first - 1].first
+        and merged.runs[i].last == @runs[box.last - 1].last
+    }
+  }
+
+  // A merge always gives her another dial, and never a larger one.
+  claim if result is some(merged) { merged != self and merged.size() <= @size() }
+
+  kept = finest_split(table)
+  runs = if kept.size == 1 { halves(most_settings) } else { kept.map(box => @run_of(box)) }
+  if kept.size >= @size() or runs == @runs { return none }
+  OwnDial { runs }
+}
+
+// The shop's settings that a group of this dial's stands for.
+fn OwnDial.run_of(self, group: Group) -> Group {
+  Group { first: @runs[group.first - 1].first, last: @runs[group.last - 1].last }
+}

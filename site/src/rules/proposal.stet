@@ -1,6 +1,6 @@
 // The smaller dial that is proposed for her, from her table of confusions.
 import ./confusions { Confusions }
-import ./dial { Dial, Thickness }
+import ./dial { Dial, DialSize, Thickness }
 import ./groups { Group, covers, finest_split, is_clear_split }
 
 // Why the settings were merged as they were. A dial of one setting would test nothing, and one that
@@ -53,14 +53,14 @@ fn choose_groups(table: Confusions) -> (List<Group>, Basis) {
   claim if 2 <= finest_split(table).size < table.size { result.0 == finest_split(table) }
 
   split = finest_split(table)
-  if split.size == 1 { return (halves(table), :nothing_kept) }
+  if split.size == 1 { return (halves(table.size), :nothing_kept) }
   if split.size >= table.size { return (all_but_the_closest_pair(table), :everything_kept) }
   (split, :as_measured)
 }
 
-fn halves(table: Confusions) -> List<Group> {
-  middle = (table.size + 1) / 2
-  [Group { first: 1, last: middle }, Group { first: middle + 1, last: table.size }]
+pub fn halves(size: DialSize) -> List<Group> {
+  middle = (size + 1) / 2
+  [Group { first: 1, last: middle }, Group { first: middle + 1, last: size }]
 }
 
 fn all_but_the_closest_pair(table: Confusions) -> List<Group> {

@@ -3,7 +3,7 @@ import json { Json }
 import ./block { Block, finished_rows_are_equal, repeats }
 import ./confusions { Confusions }
 import ./dial { Dial, DialSize, most_settings }
-import ./fitting { Fitting }
+import ./fitting { Fitting, Origin }
 import ./groups { Group, finest_split, is_clear_split }
 import ./look { Cue }
 import ./own_dial { OwnDial }
@@ -62,6 +62,10 @@ pub fn Outcome.kept_apart(self) -> Size {
 
 pub fn Outcome.keeps_all_apart(self) -> Bool { @kept_apart() == @dial.size() }
 
+// A change of dial that she asks for. It names the dial that she was looking at, since another tab
+// may have moved her on.
+pub type Refit = merge(OwnDial)
+
 pub type Shift {
   pub readonly pairs_right: PairsRight? = none,
   // Her own dials' blocks are in `fitting`. Only an earlier page's save has one here.
@@ -84,6 +88,8 @@ pub type Shift {
   claim every method except [record] {
     every own: OwnDial { @fitting.scores(own) == old @fitting.scores(own) }
   }
+  // Her dial changes only when she asks, or when a block on the nine changes the proposal.
+  claim every method except [record, refit] { @current_dial() == old @current_dial() }
 
 pub Shift is Json
 
@@ -197,7 +203,9 @@ pub fn Shift.proposed_dial(self) -> OwnDial? {
 }
 
 // This is none until she has played the nine.
-pub fn Shift.current_dial(self) -> OwnDial? { @proposed_dial() }
+pub fn Shift.current_dial(self) -> OwnDial? {
+  if @outcomes.has(:nine) and @fitting.chosen is some(own) { own } else { @proposed_dial() }
+}
 
 // The dial that goes on her receipt.
 pub fn Shift.printed_dial(self) -> OwnDial? {
@@ -286,10 +294,40 @@ pub fn Shift.record(edit self, round: Round, block: Block) -> Bool {
     return true
   }
 
+  proposed_before = @proposed_dial()
   @outcomes[round] = outcome
+  if @proposed_dial() is some(own) and own != proposed_before { @fitting.move_to(own, :proposed) }
   if round.cue is not none and @outcome(:nine) is some(full) {
     @plain_scores[round] = full.table.right()
   }
 
   true
+}
+
+// Returns false unless that change is on offer now.
+pub fn Shift.refit(edit self, request: Refit) -> Bool {
+  claim identical(self, Shift { ..old self, fitting: @fitting })
+  claim if not result { identical(self, old self) }
+  claim match request {
+    :merge(own) => result
+        == (own == old @current_dial() and old @fitting.merge_offer(own) is not none)
+      and (not result or @current_dial() == old @fitting.merge_offer(own))
+  }
+
+  (own, origin) = @answer_to(request) else return false
+  @fitting.move_to(own, origin)
+  true
+}
+
+fn Shift.answer_to(self, request: Refit) -> (OwnDial, Origin)? {
+  match request {
+    :merge(own) if own == @current_dial() => {
+      has_one_box = @outcome(:own)?.kept_apart() == 1
+      (
+        try @fitting.merge_offer(own),
+        if has_one_box { Origin.halved(own) } else { Origin.merged(own) },
+      )
+    }
+    else => none
+  }
 }

@@ -1,15 +1,30 @@
 // What the lesson and the results say about her own dial.
+import ../counter
 import ../drawings/merging { Merging }
 import ../progress
 import ../rules/confusions { Confusions }
+import ../rules/own_dial { OwnDial }
 import ../rules/proposal { Basis }
+import ../rules/shift { Shift }
 
 pub view HowItWasMade() {
-  (some(full), some(proposal)) =
-    (progress.shift.outcome(:nine), progress.shift.proposal()) else return
+  own = progress.shift.current_dial() else return
 
-  <p>{explanation(proposal.basis)}</p>
-  <Merging house={full.dial} proposal={proposal}/>
+  <p class="origin">{origin_of(own, progress.shift)}</p>
+  <Merging own={own}/>
+}
+
+fn origin_of(own: OwnDial, shift: Shift) -> Text {
+  match shift.fitting.origin(own) {
+    :proposed => if shift.proposal() is some(latest) and latest.groups == own.runs {
+      explanation(latest.basis)
+    } else {
+      "This dial was proposed from an earlier block of yours on the full dial."
+    }
+    :merged(from) =>
+      "You merged what you mixed up on {from.label()}. Each box in that table is now one setting."
+    :halved(from) => "Your settings all ran together on {from.label()}, so start again with just a thin half and a thick half."
+  }
 }
 
 table explanation(basis: Basis) -> Str {
@@ -47,4 +62,12 @@ pub view Confirmation() {
       }
     }
   </p>
+}
+
+pub view MergeButton() {
+  own = progress.shift.current_dial() else return
+
+  if progress.shift.fitting.merge_offer(own) is not none {
+    <button on.click={counter.refit(:merge(own))}>"Merge what I mixed up"</button>
+  }
 }

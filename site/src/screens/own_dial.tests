@@ -1,12 +1,11 @@
-import test_tabs { BrowserTab, css, open_tab, role, wait }
+import test_tabs { css, open_tab, role, wait }
 import ../apprentice {
   after_nine, all_right, blurred_dial, blurred_nine, confirmation, one_slip_each, play_again,
   receipt_lines, nine_dial, numbers_in, play_block, replay_nine, slices_on_paper, start_block,
+  thicknesses,
 }
 
 with test_tabs
-
-fn thicknesses(tab: BrowserTab) -> List<Int> { slices_on_paper(tab).map(slice => slice.thickness) }
 
 test "her own dial waits for the full one" {
   tab = open_tab("/")

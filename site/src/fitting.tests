@@ -1,0 +1,159 @@
+// Merging, splitting and picking her own dials. Each `after_` helper goes on from the one before.
+import test_tabs { BrowserTab, css, open_tab, role }
+import ./apprentice {
+  after_nine, all_right, confirmation, eight_dial, play_again, play_block, receipt_lines,
+  replay_nine, start_block, thicknesses,
+}
+
+with test_tabs
+
+pub const merge = "Merge what I mixed up"
+
+// These calls give her 1, 2–3, 4–5 and 6–9.
+pub const nine_as_four: List<Text> = [
+  "1111", "2222", "2222", "4444", "4444", "6666", "6666", "6666", "6666",
+]
+
+pub const dial_of_four = [16, 25, 37, 55]
+pub const dial_of_three = [16, 25, 49]
+const two_halves = [28, 55]
+
+pub const four_as_three: List<Text> = ["1111", "2222", "3333", "3333"]
+pub const one_slip: List<Text> = ["1111", "2223", "3333"]
+const all_ones = List.filled(8, "1111")
+
+fn after_proposal() -> BrowserTab {
+  tab = after_nine(nine_as_four)
+  tab.click("Your dial")
+  tab
+}
+
+fn after_merging() -> BrowserTab {
+  tab = after_proposal()
+  play_block(tab, dial_of_four, four_as_three)
+  tab.click(merge)
+  tab
+}
+
+fn after_confirming() -> BrowserTab {
+  tab = after_merging()
+  play_block(tab, dial_of_three, all_right)
+  play_again(tab, dial_of_three, one_slip)
+  tab
+}
+
+// The receipt's lines about her dial.
+fn printed(tab: BrowserTab) -> List<Text> {
+  receipt_lines(tab).filter(line => line.starts_with("Your"))
+}
+
+// The receipt's row for her own dial, and its stack in the chart.
+fn own_round(tab: BrowserTab) -> List<Text> {
+  tab.click("Receipt")
+  tab.texts(css(".overview tbody td"))[3..].list() + tab.texts(css(".stacks text"))[1..]
+}
+
+test "her dial starts as the proposal, with nothing to merge or split" {
+  tab = after_proposal()
+  expect thicknesses(tab) == dial_of_four and not tab.is_visible(merge)
+  expect printed(tab) == [
+    "Your dial: not yet confirmed",
+    "Your setting 1: 1.6 mm (shop 1)",
+    "Your setting 2: 2.5 mm (shop 2–3)",
+    "Your setting 3: 3.7 mm (shop 4–5)",
+    "Your setting 4: 5.5 mm (shop 6–9)",
+  ]
+}
+
+test "a merge waits until she asks, and then each box is one setting" {
+  tab = after_proposal()
+  play_block(tab, dial_of_four, four_as_three)
+  expect tab.is_visible("You kept 3 of 4 apart")
+  tab.click("Try again")
+  expect thicknesses(tab) == dial_of_four
+
+  tab.click("Last results")
+  tab.click(merge)
+  expect tab.is_focused(role(:heading, "A dial for your eye"))
+  for _ in 0..2 {
+    expect thicknesses(tab) == dial_of_three and tab.is_visible("Call 12 slices")
+    expect tab.has_text(css(".origin"), "You merged what you mixed up on 1, 2–3, 4–5, 6–9.")
+    expect tab.name_of(css(".merging")).ends_with("Old 4–9 becomes 3, at 4.9 mm.")
+    tab.reload()
+  }
+
+  // The receipt prints this dial, on which she has no block to count.
+  expect printed(tab).size == 4 and own_round(tab).is_empty()
+}
+
+test "a block that's stopped doesn't count toward confirming, or against it" {
+  tab = after_merging()
+  play_block(tab, dial_of_three, all_right)
+  expect confirmation(tab) == "This dial needs one more good block." and not tab.is_visible(merge)
+
+  tab.reload()
+  tab.click("Your dial")
+  tab.click("Try again")
+  start_block(tab)
+  tab.press("1")
+  tab.click("Stop")
+  tab.click("Drop the block")
+  play_block(tab, dial_of_three, one_slip)
+  expect confirmation(tab) == "This dial is confirmed." and not tab.is_visible(merge)
+  expect printed(tab) == [
+    "Your dial: confirmed",
+    "Your setting 1: 1.6 mm (shop 1)",
+    "Your setting 2: 2.5 mm (shop 2–3)",
+    "Your setting 3: 4.9 mm (shop 4–9)",
+  ]
+}
+
+test "if they all ran together she gets the two halves, and on those there's no offer" {
+  set_time_limit(2m)
+  tab = after_confirming()
+  play_again(tab, dial_of_three, all_ones)
+  expect printed(tab)[0] == "Your dial: not yet confirmed"
+
+  tab.click("Your dial")
+  tab.click(merge)
+  expect thicknesses(tab) == two_halves
+  expect tab.has_text(css(".origin"), "Your settings all ran together on 1, 2–3, 4–9")
+  play_block(tab, two_halves, all_ones)
+  expect tab.is_visible("They all ran together") and not tab.is_visible(merge)
+}
+
+test "replaying the nine changes her dial only if it changes the proposal" {
+  set_time_limit(2m)
+  tab = after_confirming()
+  replay_nine(tab, nine_as_four)
+  tab.click("Your dial")
+  expect tab.is_visible("You kept all 3 apart") and confirmation(tab) == "This dial is confirmed."
+
+  replay_nine(tab, all_right)
+  tab.click("Your dial")
+  expect thicknesses(tab) == eight_dial
+  expect printed(tab)[0] == "Your dial: confirmed" and printed(tab).size == 4
+  expect receipt_lines(tab).has("Most kept apart: 9")
+  expect own_round(tab) == ["Your own dial", "3 of 3", "11 of 12 (92%)", "3/3"]
+
+  tab.click("Your dial")
+  play_block(tab, eight_dial, all_right)
+  play_again(tab, eight_dial, all_right)
+  expect printed(tab)[0] == "Your dial: confirmed"
+  expect printed(tab).last() == "Your setting 8: 6.1 mm (shop 8–9)"
+}
+
+test "a merge does nothing if another tab has just moved her off that dial" {
+  set_time_limit(2m)
+  tab = after_proposal()
+  play_block(tab, dial_of_four, four_as_three)
+  elsewhere = open_tab("/", browser: "other")
+  elsewhere.store(:local, "shift", tab.stored(:local, "shift"))
+  replay_nine(elsewhere, all_right)
+  elsewhere.click("Your dial")
+  play_block(elsewhere, eight_dial, all_ones)
+
+  tab.store(:local, "shift", elsewhere.stored(:local, "shift"), is_heard: false)
+  tab.click(merge)
+  expect tab.is_visible("They all ran together") and tab.count(css(".matrix tbody tr")) == 8
+}
