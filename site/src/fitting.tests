@@ -16,6 +16,7 @@ pub const nine_as_four: List<Text> = [
 
 pub const dial_of_four = [16, 25, 37, 55]
 pub const dial_of_three = [16, 25, 49]
+pub const stretched = [16, 25, 40, 58]
 const two_halves = [28, 55]
 
 pub const four_as_three: List<Text> = ["1111", "2222", "3333", "3333"]
@@ -42,6 +43,10 @@ fn after_confirming() -> BrowserTab {
   tab
 }
 
+fn splits(tab: BrowserTab) -> List<Text> {
+  tab.texts(css("button")).filter(label => label.starts_with("Split"))
+}
+
 // The receipt's lines about her dial.
 fn printed(tab: BrowserTab) -> List<Text> {
   receipt_lines(tab).filter(line => line.starts_with("Your"))
@@ -55,7 +60,7 @@ fn own_round(tab: BrowserTab) -> List<Text> {
 
 test "her dial starts as the proposal, with nothing to merge or split" {
   tab = after_proposal()
-  expect thicknesses(tab) == dial_of_four and not tab.is_visible(merge)
+  expect thicknesses(tab) == dial_of_four and not tab.is_visible(merge) and splits(tab).is_empty()
   expect printed(tab) == [
     "Your dial: not yet confirmed",
     "Your setting 1: 1.6 mm (shop 1)",
@@ -90,6 +95,7 @@ test "a block that's stopped doesn't count toward confirming, or against it" {
   tab = after_merging()
   play_block(tab, dial_of_three, all_right)
   expect confirmation(tab) == "This dial needs one more good block." and not tab.is_visible(merge)
+  expect splits(tab).is_empty()
 
   tab.reload()
   tab.click("Your dial")
@@ -100,6 +106,7 @@ test "a block that's stopped doesn't count toward confirming, or against it" {
   tab.click("Drop the block")
   play_block(tab, dial_of_three, one_slip)
   expect confirmation(tab) == "This dial is confirmed." and not tab.is_visible(merge)
+  expect splits(tab) == ["Split setting 2 (shop 2–3)", "Split setting 3 (shop 4–9)"]
   expect printed(tab) == [
     "Your dial: confirmed",
     "Your setting 1: 1.6 mm (shop 1)",
@@ -108,10 +115,41 @@ test "a block that's stopped doesn't count toward confirming, or against it" {
   ]
 }
 
+test "a split halves one setting, and merging back finds the old dial still confirmed" {
+  set_time_limit(2m)
+  tab = after_confirming()
+  tab.click("Split setting 3 (shop 4–9)")
+  expect thicknesses(tab) == stretched and splits(tab).is_empty()
+  expect tab.has_text(css(".origin"), "You split the setting that stood for the shop's 4–9")
+  expect printed(tab)[0] == "Your dial: confirmed" and printed(tab).size == 4
+
+  tab.click("Your dial")
+  play_block(tab, stretched, four_as_three)
+  expect own_round(tab) == ["Your own dial", "3 of 3", "11 of 12 (92%)", "3/3"]
+
+  tab.click("Your dial")
+  tab.click(merge)
+  expect thicknesses(tab) == dial_of_three and splits(tab).size == 2
+  tab.click("Last results")
+  expect confirmation(tab) == "This dial is confirmed."
+}
+
+test "a double click doesn't ask for the change whose button comes up under it" {
+  set_time_limit(2m)
+  tab = after_confirming()
+  tab.click("Split setting 3 (shop 4–9)")
+  play_block(tab, stretched, four_as_three)
+  tab.double_click(merge)
+  tab.reload()
+  tab.click("Your dial")
+  expect confirmation(tab) == "This dial is confirmed."
+}
+
 test "if they all ran together she gets the two halves, and on those there's no offer" {
   set_time_limit(2m)
   tab = after_confirming()
   play_again(tab, dial_of_three, all_ones)
+  expect splits(tab).is_empty()
   expect printed(tab)[0] == "Your dial: not yet confirmed"
 
   tab.click("Your dial")
@@ -139,6 +177,7 @@ test "replaying the nine changes her dial only if it changes the proposal" {
   tab.click("Your dial")
   play_block(tab, eight_dial, all_right)
   play_again(tab, eight_dial, all_right)
+  expect confirmation(tab) == "This dial is confirmed." and splits(tab).is_empty()
   expect printed(tab)[0] == "Your dial: confirmed"
   expect printed(tab).last() == "Your setting 8: 6.1 mm (shop 8–9)"
 }

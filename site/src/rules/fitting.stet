@@ -1,5 +1,7 @@
 // Which of her own dials she's on, how she came by each, and how she has done on it.
 import json { Json }
+import ./dial { Setting }
+import ./groups { Group }
 import ./own_dial { OwnDial }
 import ./shift { Outcome }
 
@@ -9,7 +11,7 @@ pub data Scores { previous: Outcome?, latest: Outcome, turn: Int }
 pub Scores is Json
 
 // How she last came by a dial. `halved` is a merge in which every setting ran together.
-pub type Origin = proposed | merged(from: OwnDial) | halved(from: OwnDial)
+pub type Origin = proposed | merged(from: OwnDial) | halved(from: OwnDial) | split(run: Group)
 pub Origin is Json
 
 pub type Fitting {
@@ -103,4 +105,11 @@ pub fn Fitting.best_confirmed(self) -> OwnDial? {
 // What a merge would make of the dial, which goes by her latest block on it.
 pub fn Fitting.merge_offer(self, own: OwnDial) -> OwnDial? {
   own.merged((try @scores(own)).latest.table)
+}
+
+// She may stretch only a dial that she can hold.
+pub fn Fitting.split_offer(self, own: OwnDial, setting: Setting) -> OwnDial? {
+  claim if @is_confirmed(own) { result == own.split(setting) } else { result is none }
+
+  if @is_confirmed(own) { own.split(setting) } else { none }
 }

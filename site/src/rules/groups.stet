@@ -10,6 +10,8 @@ pub Group is Json
 
 pub fn Group.has(self, setting: Setting) -> Bool { @first <= setting <= @last }
 
+pub fn Group.size(self) -> Size { @last - @first + 1 }
+
 pub fn Group.label(self) -> Text {
   if @first == @last { "{@first}" } else { "{@first}–{@last}" }
 }

@@ -1,7 +1,7 @@
 // One of her own dials. Each of its settings stands for a run of the shop's nine.
 import json { Json }
 import ./confusions { Confusions }
-import ./dial { Dial, most_settings }
+import ./dial { Dial, Setting, most_settings }
 import ./groups { Group, covers, finest_split }
 import ./proposal { cut_midway, halves, is_midway }
 
@@ -70,4 +70,28 @@ pub fn OwnDial.merged(self, table: Confusions) -> OwnDial? {
 // The shop's settings that a group of this dial's stands for.
 fn OwnDial.run_of(self, group: Group) -> Group {
   Group { first: @runs[group.first - 1].first, last: @runs[group.last - 1].last }
+}
+
+// The dial in which that setting is two. This is none if it can't be halved, or if the result would
+// be the shop's own dial.
+pub fn OwnDial.split(self, setting: Setting) -> OwnDial? {
+  claim (result is not none)
+    == (@size() <= 7 and setting <= @size() and @runs[setting - 1].first < @runs[setting - 1].last)
+
+  // The other settings keep their runs, and the thicker half gets the odd one.
+  claim if result is some(split) {
+    split.size() == @size() + 1
+      and split.runs[..setting - 1] == @runs[..setting - 1]
+      and split.runs[setting + 1..] == @runs[setting..]
+      and 0 <= split.runs[setting].size() - split.runs[setting - 1].size() <= 1
+  }
+
+  run = try @runs.get(setting - 1)
+  if run.size() < 2 or @size() + 1 >= most_settings { return none }
+
+  border = run.first + run.size() / 2
+  var runs = @runs
+  runs[setting - 1] = Group { first: run.first, last: border - 1 }
+  runs.insert(setting, Group { first: border, last: run.last })
+  OwnDial { runs }
 }

@@ -2,7 +2,7 @@
 import json { Json }
 import ./block { Block, finished_rows_are_equal, repeats }
 import ./confusions { Confusions }
-import ./dial { Dial, DialSize, most_settings }
+import ./dial { Dial, DialSize, Setting, most_settings }
 import ./fitting { Fitting, Origin }
 import ./groups { Group, finest_split, is_clear_split }
 import ./look { Cue }
@@ -64,7 +64,7 @@ pub fn Outcome.keeps_all_apart(self) -> Bool { @kept_apart() == @dial.size() }
 
 // A change of dial that she asks for. It names the dial that she was looking at, since another tab
 // may have moved her on.
-pub type Refit = merge(OwnDial)
+pub type Refit = merge(OwnDial) | split(OwnDial, Setting)
 
 pub type Shift {
   pub readonly pairs_right: PairsRight? = none,
@@ -308,15 +308,23 @@ pub fn Shift.record(edit self, round: Round, block: Block) -> Bool {
 pub fn Shift.refit(edit self, request: Refit) -> Bool {
   claim identical(self, Shift { ..old self, fitting: @fitting })
   claim if not result { identical(self, old self) }
-  claim match request {
-    :merge(own) => result
-        == (own == old @current_dial() and old @fitting.merge_offer(own) is not none)
-      and (not result or @current_dial() == old @fitting.merge_offer(own))
-  }
+  claim result == (old @offer(request) is not none)
+  claim if result { @current_dial() == old @offer(request) }
 
   (own, origin) = @answer_to(request) else return false
   @fitting.move_to(own, origin)
   true
+}
+
+// The dial that a request should lead to.
+spec fn Shift.offer(self, request: Refit) -> OwnDial? {
+  match request {
+    :merge(own) if own == @current_dial() and @outcome(:own) is some(latest) =>
+      own.merged(latest.table)
+    :split(own, setting) if own == @current_dial() and @fitting.is_confirmed(own) =>
+      own.split(setting)
+    else => none
+  }
 }
 
 fn Shift.answer_to(self, request: Refit) -> (OwnDial, Origin)? {
@@ -328,6 +336,8 @@ fn Shift.answer_to(self, request: Refit) -> (OwnDial, Origin)? {
         if has_one_box { Origin.halved(own) } else { Origin.merged(own) },
       )
     }
+    :split(own, setting) if own == @current_dial() =>
+      (try @fitting.split_offer(own, setting), Origin.split(own.runs[setting - 1]))
     else => none
   }
 }

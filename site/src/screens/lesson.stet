@@ -10,7 +10,7 @@ import ../rules/shift { Round }
 import ../run
 import ./cues { Announcement, CuePicker, LineupOrder }
 import ./keypad { Keypad }
-import ./own_dial { HowItWasMade }
+import ./own_dial { HowItWasMade, SplitButtons }
 
 pub view Lesson(round: Round, dial: Dial) {
   <div class="station">
@@ -57,6 +57,7 @@ pub view Lesson(round: Round, dial: Dial) {
       if progress.shift.outcome(round) is not none {
         <button on.click={counter.lead_to(counter.stage)}>"Last results"</button>
       }
+      if round == :own { <SplitButtons/> }
     </div>
     <div class="machine"><Slicer dial={dial} setting={counter.sample?.setting else 1}/></div>
   </div>

@@ -4,7 +4,7 @@ import ../rules/groups { Group, finest_split }
 import ../rules/shift { Outcome, Round }
 import ./cues { CuePicker, DidItHelp }
 import ./matrix { Matrix }
-import ./own_dial { AgainstFullDial, Confirmation, MergeButton }
+import ./own_dial { AgainstFullDial, Confirmation, MergeButton, SplitButtons }
 
 pub view Report(round: Round, outcome: Outcome) {
   live table = outcome.table
@@ -41,7 +41,10 @@ pub view Report(round: Round, outcome: Outcome) {
         <button class="primary" on.click={counter.lead_to(next)}>"Next: {next.label}"</button>
       }
       <button on.click={counter.study_again()}>"Try again"</button>
-      if round == :own { <MergeButton/> }
+      if round == :own {
+        <MergeButton/>
+        <SplitButtons/>
+      }
     </div>
   </div>
 }
