@@ -11,6 +11,7 @@ import ./rules/shift { Round }
 import ./run
 import ./screens/calling { Calling }
 import ./screens/comparing { Comparing }
+import ./screens/dial_list { DialList }
 import ./screens/lesson { Lesson }
 import ./screens/locked { Locked }
 import ./screens/receipt { Receipt }
@@ -114,4 +115,5 @@ view RoundScreen(round: Round) {
   } else {
     <Locked/>
   }
+  if round == :own and counter.dial is not none { <DialList/> }
 }

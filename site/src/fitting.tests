@@ -1,7 +1,7 @@
 // Merging, splitting and picking her own dials. Each `after_` helper goes on from the one before.
-import test_tabs { BrowserTab, css, open_tab, role }
+import test_tabs { BrowserTab, css, open_tab, role, wait }
 import ./apprentice {
-  after_nine, all_right, confirmation, eight_dial, play_again, play_block, receipt_lines,
+  after_nine, all_right, confirmation, eight_dial, nine_dial, play_again, play_block, receipt_lines,
   replay_nine, start_block, thicknesses,
 }
 
@@ -47,6 +47,11 @@ fn splits(tab: BrowserTab) -> List<Text> {
   tab.texts(css("button")).filter(label => label.starts_with("Split"))
 }
 
+// Each row of her list: its runs, its last two scores, whether it's confirmed, and its button.
+pub fn listed(tab: BrowserTab) -> List<Text> {
+  tab.texts(css(".dials tbody td")).chunks(4).map(row => row.join(" | "))
+}
+
 // The receipt's lines about her dial.
 fn printed(tab: BrowserTab) -> List<Text> {
   receipt_lines(tab).filter(line => line.starts_with("Your"))
@@ -61,6 +66,7 @@ fn own_round(tab: BrowserTab) -> List<Text> {
 test "her dial starts as the proposal, with nothing to merge or split" {
   tab = after_proposal()
   expect thicknesses(tab) == dial_of_four and not tab.is_visible(merge) and splits(tab).is_empty()
+  expect listed(tab) == ["1, 2–3, 4–5, 6–9 | Not played | Not yet confirmed | Current"]
   expect printed(tab) == [
     "Your dial: not yet confirmed",
     "Your setting 1: 1.6 mm (shop 1)",
@@ -84,6 +90,10 @@ test "a merge waits until she asks, and then each box is one setting" {
     expect thicknesses(tab) == dial_of_three and tab.is_visible("Call 12 slices")
     expect tab.has_text(css(".origin"), "You merged what you mixed up on 1, 2–3, 4–5, 6–9.")
     expect tab.name_of(css(".merging")).ends_with("Old 4–9 becomes 3, at 4.9 mm.")
+    expect listed(tab) == [
+      "1, 2–3, 4–5, 6–9 | 3 of 4 | Not yet confirmed | Use",
+      "1, 2–3, 4–9 | Not played | Not yet confirmed | Current",
+    ]
     tab.reload()
   }
 
@@ -101,6 +111,7 @@ test "a block that's stopped doesn't count toward confirming, or against it" {
   tab.click("Your dial")
   tab.click("Try again")
   start_block(tab)
+  expect listed(tab).is_empty()
   tab.press("1")
   tab.click("Stop")
   tab.click("Drop the block")
@@ -132,6 +143,30 @@ test "a split halves one setting, and merging back finds the old dial still conf
   expect thicknesses(tab) == dial_of_three and splits(tab).size == 2
   tab.click("Last results")
   expect confirmation(tab) == "This dial is confirmed."
+
+  // A dial that she picks still has its block, and still says how it came about.
+  tab.click("Use 1, 2–3, 4–6, 7–9")
+  expect tab.has_text(css(".origin"), "You split the setting that stood for the shop's 4–9")
+  play_block(tab, stretched, all_right)
+  expect listed(tab) == [
+    "1, 2–3, 4–5, 6–9 | 3 of 4 | Not yet confirmed | Use",
+    "1, 2–3, 4–6, 7–9 | 3 of 4, then 4 of 4 | Not yet confirmed | Current",
+    "1, 2–3, 4–9 | 3 of 3, then 3 of 3 | Confirmed | Use",
+  ]
+
+  play_again(tab, stretched, all_right)
+  expect printed(tab) == [
+    "Your dial: confirmed",
+    "Your setting 1: 1.6 mm (shop 1)",
+    "Your setting 2: 2.5 mm (shop 2–3)",
+    "Your setting 3: 4.0 mm (shop 4–6)",
+    "Your setting 4: 5.8 mm (shop 7–9)",
+  ]
+
+  tab.click("Your dial")
+  tab.click("Split setting 3 (shop 4–6)")
+  expect thicknesses(tab) == [16, 25, 34, 43, 58]
+  expect listed(tab)[0] == "1, 2–3, 4, 5–6, 7–9 | Not played | Not yet confirmed | Current"
 }
 
 test "a double click doesn't ask for the change whose button comes up under it" {
@@ -158,6 +193,10 @@ test "if they all ran together she gets the two halves, and on those there's no 
   expect tab.has_text(css(".origin"), "Your settings all ran together on 1, 2–3, 4–9")
   play_block(tab, two_halves, all_ones)
   expect tab.is_visible("They all ran together") and not tab.is_visible(merge)
+
+  tab.click("Use 1, 2–3, 4–9")
+  play_block(tab, dial_of_three, all_right)
+  expect confirmation(tab) == "This dial needs one more good block."
 }
 
 test "replaying the nine changes her dial only if it changes the proposal" {
@@ -195,4 +234,57 @@ test "a merge does nothing if another tab has just moved her off that dial" {
   tab.store(:local, "shift", elsewhere.stored(:local, "shift"), is_heard: false)
   tab.click(merge)
   expect tab.is_visible("They all ran together") and tab.count(css(".matrix tbody tr")) == 8
+}
+
+test "a dial that she hasn't played is listed only while it's current or the latest proposal" {
+  set_time_limit(2m)
+  tab = after_merging()
+  replay_nine(tab, all_right)
+  tab.click("Your dial")
+  tab.click("Use 1, 2–3, 4–5, 6–9")
+  expect tab.has_text(css(".origin"), "proposed from an earlier block")
+  expect listed(tab) == [
+    "1, 2, 3, 4, 5, 6, 7, 8–9 | Not played | Not yet confirmed | Use",
+    "1, 2–3, 4–5, 6–9 | 3 of 4 | Not yet confirmed | Current",
+  ]
+
+  tab.click("Use 1, 2, 3, 4, 5, 6, 7, 8–9")
+  expect thicknesses(tab) == eight_dial and tab.has_text(css(".origin"), "You kept all nine apart")
+}
+
+test "her pick outlasts a reload, and a new shift erases it with all of her dials" {
+  set_time_limit(2m)
+  tab = after_confirming()
+  tab.click("Use 1, 2–3, 4–5, 6–9")
+  tab.click("Use 1, 2–3, 4–9")
+  before = listed(tab)
+  tab.reload()
+  tab.click("Your dial")
+  expect listed(tab) == before and tab.is_visible("You kept all 3 apart")
+
+  tab.click("Receipt")
+  tab.click("New shift")
+  tab.click("Erase them")
+  tab.click("Your dial")
+  expect tab.is_visible("The full dial comes first") and tab.count(css(".dials")) == 0
+  tab.click("Learn the nine")
+  play_block(tab, nine_dial, nine_as_four)
+  tab.click("Your dial")
+  expect listed(tab) == ["1, 2–3, 4–5, 6–9 | Not played | Not yet confirmed | Current"]
+}
+
+test "a block isn't scored on either dial if another tab picks a different one meanwhile" {
+  set_time_limit(2m)
+  first = after_merging()
+  start_block(first)
+  second = open_tab("/")
+  second.click("Use 1, 2–3, 4–5, 6–9")
+  before = listed(second)
+  for _ in 0..12 {
+    first.press("1")
+    wait(2s)
+  }
+
+  expect first.has_text(css(".toast"), "That block wasn't scored")
+  expect listed(first) == before and listed(second) == before
 }

@@ -43,6 +43,8 @@ pub fn Fitting.new() -> Fitting {
 // This is none until she has finished a block on that dial.
 pub fn Fitting.scores(self, own: OwnDial) -> Scores? { @played.get(own) }
 
+pub fn Fitting.played_dials(self) -> List<OwnDial> { @played.keys() }
+
 pub fn Fitting.origin(self, own: OwnDial) -> Origin { @origins.get(own) else :proposed }
 
 pub fn Fitting.move_to(edit self, own: OwnDial, origin: Origin) {
@@ -99,7 +101,7 @@ pub fn Fitting.best_confirmed(self) -> OwnDial? {
     }
   }
 
-  @played.keys().filter(own => @is_confirmed(own)).max_by(own => (own.size(), @played[own].turn))
+  @played_dials().filter(own => @is_confirmed(own)).max_by(own => (own.size(), @played[own].turn))
 }
 
 // What a merge would make of the dial, which goes by her latest block on it.

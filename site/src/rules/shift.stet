@@ -62,9 +62,9 @@ pub fn Outcome.kept_apart(self) -> Size {
 
 pub fn Outcome.keeps_all_apart(self) -> Bool { @kept_apart() == @dial.size() }
 
-// A change of dial that she asks for. It names the dial that she was looking at, since another tab
-// may have moved her on.
-pub type Refit = merge(OwnDial) | split(OwnDial, Setting)
+// A change of dial that she asks for. A merge or a split names the dial that she was looking at,
+// since another tab may have moved her on.
+pub type Refit = merge(OwnDial) | split(OwnDial, Setting) | pick(OwnDial)
 
 pub type Shift {
   pub readonly pairs_right: PairsRight? = none,
@@ -207,6 +207,21 @@ pub fn Shift.current_dial(self) -> OwnDial? {
   if @outcomes.has(:nine) and @fitting.chosen is some(own) { own } else { @proposed_dial() }
 }
 
+// Her list of dials. Those of one size are in the order of their runs, so that they stay put.
+pub fn Shift.listed_dials(self) -> List<OwnDial> {
+  claim every own: OwnDial { result.count_of(own) == Int(@is_listed(own)) }
+  claim every i in 1..result.size { result[i - 1].size() >= result[i].size() }
+
+  var dials = @fitting.played_dials()
+  if @current_dial() is some(own) and not dials.has(own) { dials.push(own) }
+  if @proposed_dial() is some(own) and not dials.has(own) { dials.push(own) }
+  dials.sorted_by(own => (-own.size(), own.runs.map(run => run.last)))
+}
+
+spec fn Shift.is_listed(self, own: OwnDial) -> Bool {
+  @fitting.scores(own) is not none or own == @current_dial() or own == @proposed_dial()
+}
+
 // The dial that goes on her receipt.
 pub fn Shift.printed_dial(self) -> OwnDial? {
   claim if any own: OwnDial { @fitting.is_confirmed(own) } {
@@ -323,6 +338,7 @@ spec fn Shift.offer(self, request: Refit) -> OwnDial? {
       own.merged(latest.table)
     :split(own, setting) if own == @current_dial() and @fitting.is_confirmed(own) =>
       own.split(setting)
+    :pick(own) if @outcome(:nine) is not none and @is_listed(own) => own
     else => none
   }
 }
@@ -338,6 +354,7 @@ fn Shift.answer_to(self, request: Refit) -> (OwnDial, Origin)? {
     }
     :split(own, setting) if own == @current_dial() =>
       (try @fitting.split_offer(own, setting), Origin.split(own.runs[setting - 1]))
+    :pick(own) if @outcomes.has(:nine) and @listed_dials().has(own) => (own, @fitting.origin(own))
     else => none
   }
 }

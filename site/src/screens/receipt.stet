@@ -107,7 +107,7 @@ action start_over() {
 
   is_sure = await dialog.confirm(
     "Start a new shift?",
-    detail: "All of your tables and your own dial will be erased.",
+    detail: "All of your tables and your own dials will be erased.",
     accept: "Erase them",
     is_destructive: true,
   )
