@@ -98,6 +98,7 @@ h1, h2, h3 { font-family: var(--font-heading); letter-spacing: -0.01em }
 
 .actions button { height: 46px; padding: 0 18px }
 .actions .primary { flex: 1 0 auto; font-size: 1.05rem }
+.actions .refit { flex: 1 1 auto; padding: 0 8px; line-height: 1.15; white-space: normal }
 
 /* A heading takes the focus only so that a screen reader starts there. */
 #heading { outline: none; scroll-margin-top: 200px }
@@ -251,6 +252,7 @@ h1, h2, h3 { font-family: var(--font-heading); letter-spacing: -0.01em }
   .words { gap: 5px; font-size: 0.85rem; line-height: 1.3 }
   .words h2 { font-size: 1.2rem }
   .words .segmented button { padding: 0 }
+  .actions .refit { font-size: 0.85rem }
   .marks { gap: 4px }
   .marks span { width: 14px }
 }

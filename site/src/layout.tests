@@ -1,7 +1,10 @@
-import test_tabs { BrowserTab, css, open_blank_tab, open_tab, wait }
+import test_tabs { BrowserTab, css, open_blank_tab, open_tab, role, wait }
 import ./apprentice {
   after_nine, all_right, play_block, three_dial, blurred_nine, nine_dial, setting_on_paper,
-  start_block, thicker_letter,
+  start_block, thicker_letter, eight_dial, thicknesses,
+}
+import ./fitting {
+  dial_of_four, dial_of_three, four_as_three, merge, nine_as_four, one_slip, stretched,
 }
 
 with test_tabs
@@ -61,7 +64,7 @@ test "every screen fits a phone, and a block's slice and keys are in view togeth
   expect is_on_screen(tab, css(".paper"), 640.0) and is_on_screen(tab, css(".keypad"), 640.0)
 }
 
-fn sideways_phone(width: Int, height: Int, saved: Str? = none) -> BrowserTab {
+fn phone(width: Int, height: Int, saved: Str? = none) -> BrowserTab {
   tab = open_blank_tab()
   tab.add_touch_screen()
   tab.resize(width, height)
@@ -86,7 +89,7 @@ const play_area = ".tickets, .words, .paper, .caption, .key"
 test "on a phone held sideways, the warm-up and a block are in view from first slice to last" {
   set_time_limit(5m)
   (width, height) = each((667, 375), (844, 390))
-  tab = sideways_phone(width, height)
+  tab = phone(width, height)
   for _ in 0..8 {
     expect_in_view(tab, play_area, 6, width, height)
     tab.tap("{thicker_letter(tab)} is thicker")
@@ -119,7 +122,7 @@ test "on a phone held sideways, the warm-up and a block are in view from first s
 test "nor does a warning, a toast or a screen that she has scrolled get in the way there" {
   set_time_limit(2m)
   (width, height) = each((667, 375), (844, 390))
-  tab = sideways_phone(width, height, saved: `{broken`)
+  tab = phone(width, height, saved: `{broken`)
   expect_in_view(tab, "{play_area}, .alert", 7, width, height)
 
   tab.set_storage_full(true)
@@ -134,4 +137,125 @@ test "nor does a warning, a toast or a screen that she has scrolled get in the w
   tab.tap("Call 36 slices")
   wait(500ms)
   expect_in_view(tab, ".paper, .caption, .key, .toast", 12, width, height)
+}
+
+// How she works the page: by tapping a phone of that width and height, or by keyboard alone.
+type Hands = taps(Int, Int) | keys
+
+fn choose(tab: BrowserTab, hands: Hands, control: Str) {
+  match hands {
+    :taps(width, _) => {
+      // An instant second tap in the same place would be ignored, as half of a double tap.
+      tab.tap(control)
+      wait(1s)
+      expect_nothing_cut_off(tab, width)
+    }
+    :keys => {
+      reach(tab, control, "tab")
+      tab.press("enter")
+    }
+  }
+}
+
+fn choose_ticket(tab: BrowserTab, hands: Hands, ticket: Str) {
+  if hands is :taps(_, _) {
+    expect not tab.overflows_horizontally(css(".tickets"))
+    return choose(tab, hands, ticket)
+  }
+
+  reach(tab, css("[role=tab][aria-selected=true]"), "shift+tab")
+  reach(tab, role(:tab, ticket), "right")
+}
+
+fn reach(tab: BrowserTab, target: Str, key: Str) {
+  for _ in 0..30 {
+    if tab.is_focused(target) { return }
+    tab.press(key)
+  }
+
+  panic("{key} never reaches {target}")
+}
+
+fn expect_nothing_cut_off(tab: BrowserTab, width: Int) {
+  expect not tab.overflows_horizontally(css("html"))
+  for box in tab.bounding_boxes(css("main :is(button, .badge, td, dd)")) {
+    expect box.x >= 0.0 and box.x + box.width <= F64(width)
+  }
+
+  for row in 1..=tab.count(css(".dials tbody tr")) {
+    expect not tab.overflows_horizontally(css(".dials tbody tr:nth-child({row}) td:first-child"))
+  }
+}
+
+fn play_by(tab: BrowserTab, hands: Hands, dial: [Int], rows: [Str]) {
+  choose(tab, hands, "Call {4 * dial.size} slices")
+  wait(500ms)
+
+  var times_cut = List.filled(dial.size, 0)
+  for _ in 0..4 * dial.size {
+    row = setting_on_paper(tab, dial) - 1
+    called = "{Char(rows[row][times_cut[row]])}"
+    times_cut[row] += 1
+    if hands is :taps(width, height) {
+      expect_in_view(tab, ".paper, .caption, .key", 2 + dial.size, width, height)
+      tab.tap("Call {called}")
+    } else {
+      tab.press(called)
+    }
+
+    wait(2s)
+  }
+
+  if hands is :taps(width, _) { expect_nothing_cut_off(tab, width) }
+}
+
+test "she can merge, confirm, split and pick on a phone held either way, or by keyboard alone" {
+  set_time_limit(5m)
+  hands = each(Hands.taps(375, 667), :taps(667, 375), :keys)
+  tab = if hands is :taps(width, height) { phone(width, height) } else { open_tab("/") }
+  choose_ticket(tab, hands, "9 settings")
+  play_by(tab, hands, nine_dial, nine_as_four)
+  choose_ticket(tab, hands, "Receipt")
+  expect tab.is_visible("not yet confirmed") and tab.is_visible("5.5 mm (shop 6–9)")
+
+  choose_ticket(tab, hands, "Your dial")
+  play_by(tab, hands, dial_of_four, four_as_three)
+  choose(tab, hands, merge)
+  play_by(tab, hands, dial_of_three, all_right)
+  tab.reload()
+  choose_ticket(tab, hands, "Your dial")
+  for control in ["Try again", "Call 12 slices", "Stop"] { choose(tab, hands, control) }
+  play_by(tab, hands, dial_of_three, one_slip)
+
+  choose(tab, hands, "Split setting 3 (shop 4–9)")
+  play_by(tab, hands, stretched, four_as_three)
+  choose(tab, hands, merge)
+  choose(tab, hands, "Use 1, 2–3, 4–6, 7–9")
+  expect tab.is_focused(css("#heading"))
+  if hands is :taps(width, height) { expect_in_view(tab, "#heading", 1, width, height) }
+  play_by(tab, hands, stretched, all_right)
+  choose(tab, hands, "Try again")
+  play_by(tab, hands, stretched, all_right)
+  choose(tab, hands, "Split setting 3 (shop 4–6)")
+  expect thicknesses(tab) == [16, 25, 34, 43, 58]
+  choose_ticket(tab, hands, "Receipt")
+  expect tab.is_visible("confirmed") and tab.is_visible("5.8 mm (shop 7–9)")
+}
+
+test "the longest runs and the split buttons fit the narrowest columns" {
+  set_time_limit(3m)
+  tab = after_nine(all_right)
+  tab.click("Your dial")
+  play_block(tab, eight_dial, ["1111", "1111"].list() + all_right[2..])
+  tab.click(merge)
+  for _ in 0..2 {
+    play_block(tab, [19, 28, 34, 40, 46, 52, 61], all_right)
+    tab.click("Try again")
+  }
+
+  expect tab.is_visible("Split setting 7 (shop 8–9)")
+  for (width, height) in [(320, 568), (375, 667), (540, 360), (667, 375), (830, 700)] {
+    tab.resize(width, height)
+    expect_nothing_cut_off(tab, width)
+  }
 }

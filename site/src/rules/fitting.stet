@@ -11,7 +11,7 @@ pub data Scores { previous: Outcome?, latest: Outcome, turn: Int }
 pub Scores is Json
 
 // How she last came by a dial. `halved` is a merge in which every setting ran together.
-pub type Origin = proposed | merged(from: OwnDial) | halved(from: OwnDial) | split(run: Group)
+pub type Origin = proposed | merged | halved | split(run: Group)
 pub Origin is Json
 
 pub type Fitting {

@@ -347,10 +347,7 @@ fn Shift.answer_to(self, request: Refit) -> (OwnDial, Origin)? {
   match request {
     :merge(own) if own == @current_dial() => {
       has_one_box = @outcome(:own)?.kept_apart() == 1
-      (
-        try @fitting.merge_offer(own),
-        if has_one_box { Origin.halved(own) } else { Origin.merged(own) },
-      )
+      (try @fitting.merge_offer(own), if has_one_box { Origin.halved } else { Origin.merged })
     }
     :split(own, setting) if own == @current_dial() =>
       (try @fitting.split_offer(own, setting), Origin.split(own.runs[setting - 1]))

@@ -1,10 +1,10 @@
 // Her own dials, any of which she can go back to.
 import fields
 import extra/data_table { Query }
+import ../counter
 import ../progress
 import ../rules/fitting { Scores }
 import ../rules/shift { Outcome }
-import ./own_dial { RefitButton }
 
 // There are this many ways to cut the nine into two to eight runs, so one page holds them all.
 const possible_dials = 254
@@ -43,7 +43,7 @@ pub view DialList() {
           "actions" => if own == @current {
             <span class="badge primary">"Current"</span>
           } else {
-            <RefitButton request={:pick(own)} aria-label="Use {row.runs}">"Use"</RefitButton>
+            <button aria-label="Use {row.runs}" on.click={counter.refit(:pick(own))}>"Use"</button>
           }
           else => "{@dials.cell_text(row, field)}"
         }

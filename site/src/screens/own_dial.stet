@@ -5,7 +5,7 @@ import ../progress
 import ../rules/confusions { Confusions }
 import ../rules/own_dial { OwnDial }
 import ../rules/proposal { Basis }
-import ../rules/shift { Refit, Shift }
+import ../rules/shift { Shift }
 
 pub view HowItWasMade() {
   own = progress.shift.current_dial() else return
@@ -21,9 +21,10 @@ fn origin_of(own: OwnDial, shift: Shift) -> Text {
     } else {
       "This dial was proposed from an earlier block of yours on the full dial."
     }
-    :merged(from) =>
-      "You merged what you mixed up on {from.label()}. Each box in that table is now one setting."
-    :halved(from) => "Your settings all ran together on {from.label()}, so start again with just a thin half and a thick half."
+    :merged =>
+      "You merged what you mixed up on a larger dial. Each box in that table is now one setting."
+    :halved =>
+      "Your settings all ran together, so start again with just a thin half and a thick half."
     :split(run) => "You split the setting that stood for the shop's {run.label()} in two. Can you hold them apart?"
   }
 }
@@ -69,7 +70,7 @@ pub view MergeButton() {
   own = progress.shift.current_dial() else return
 
   if progress.shift.fitting.merge_offer(own) is not none {
-    <RefitButton request={:merge(own)}>"Merge what I mixed up"</RefitButton>
+    <button class="refit" on.click={counter.refit(:merge(own))}>"Merge what I mixed up"</button>
   }
 }
 
@@ -78,16 +79,8 @@ pub view SplitButtons() {
 
   for setting in 1..=own.size() {
     if progress.shift.fitting.split_offer(own, setting) is none { continue }
-    <RefitButton request={:split(own, setting)}>
+    <button class="refit" on.click={counter.refit(:split(own, setting))}>
       "Split setting {setting} (shop {own.runs[setting - 1].label()})"
-    </RefitButton>
+    </button>
   }
-}
-
-// A double click's second half may land on a button that its first half brought up, which she
-// never asked for.
-pub view RefitButton(request: Refit, children: view(), ...button) {
-  <button ... on.click={if event.click_count < 2 { counter.refit(request) }}>
-    children()
-  </button>
 }
