@@ -1,9 +1,13 @@
 // Merging, splitting and picking her own dials. Each `after_` helper goes on from the one before.
+import json
 import test_tabs { BrowserTab, css, open_tab, role, wait }
 import ./apprentice {
-  after_nine, all_right, confirmation, eight_dial, nine_dial, play_again, play_block, receipt_lines,
-  replay_nine, start_block, thicknesses,
+  after_nine, all_right, confirmation, eight_dial, nine_dial, open_saved, play_again, play_block,
+  receipt_lines, replay_nine, start_block, thicknesses,
 }
+import ./rules/dial { Dial }
+import ./rules/helpers { played }
+import ./rules/shift { Shift }
 
 with test_tabs
 
@@ -287,4 +291,31 @@ test "a block isn't scored on either dial if another tab picks a different one m
 
   expect first.has_text(css(".toast"), "That block wasn't scored")
   expect listed(first) == before and listed(second) == before
+}
+
+test "every dial that there can be is listed, and she can still pick one and play it" {
+  set_time_limit(3m)
+  var shift = Shift()
+  for cuts in 1..=254 {
+    // Each bit says whether a new run starts after that setting.
+    var calls = "1", first = 1
+    for setting in 2..=9 {
+      if ((cuts >> (setting - 2)) & 1) == 1 { first = setting }
+      calls.add("{first}")
+    }
+
+    expect shift.record(:nine, played(Dial.house(9), calls))
+    dial = shift.dial_for(:own) else panic("it's open")
+    for _ in 0..2 { expect shift.record(:own, played(dial, "12345678")) }
+  }
+
+  tab = open_saved(json.encode(shift))
+  tab.click("Your dial")
+  expect listed(tab).size == 254
+  expect listed(tab).last() == "1–8, 9 | 2 of 2, then 2 of 2 | Confirmed | Use"
+
+  tab.click("Use 1–8, 9")
+  play_block(tab, [37, 64], all_ones)
+  expect listed(tab).last() == "1–8, 9 | 2 of 2, then 1 of 2 | Not yet confirmed | Current"
+  expect printed(tab)[1] == "Your setting 1: 1.9 mm (shop 1–2)" and printed(tab).size == 9
 }

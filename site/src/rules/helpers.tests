@@ -15,10 +15,15 @@ pub fn table_of(rows: [Str]) -> Confusions {
 
 // Plays a whole block, calling each setting as `calls` says. "112" calls both 1 and 2 as 1.
 pub fn played(dial: Dial, calls: Str, cue: Cue? = none) -> Block {
+  played_as(dial, calls.chars.list().map(call => "{call}".repeat(4)), cue)
+}
+
+// The same, with a row for each setting, as in `table_of`.
+pub fn played_as(dial: Dial, rows: [Text], cue: Cue? = none) -> Block {
   var block = Block.deal(dial, cue, 1, 2)
   for turn in 0..block.size() {
     cut = dial.thicknesses.find(block.slice(turn).thickness) else panic("it's not on the dial")
-    expect block.call(Int(calls[cut] - '0'))
+    expect block.call(Int(rows[cut][block.table.times_cut(cut + 1)] - '0'))
   }
 
   block

@@ -1,10 +1,14 @@
-// Works out the score and the proposal from README.md's words, on a plain grid of counts. It calls
-// none of the code that it checks.
+// Works out the score, the proposal and the fitting of her own dial from README.md's words, on a
+// plain grid of counts. It calls none of the code that it checks.
+import json
 import random
 import ./dial { Dial }
 import ./groups { finest_split }
-import ./helpers { table_of }
+import ./helpers { played_as, table_of }
+import ./own_dial { OwnDial }
 import ./proposal { propose }
+import ./shift { Shift }
+import ./summary { rounds_played }
 
 // A run of neighbors, as its first and last places in the grid, which start at 0.
 type Span = (Int, Int)
@@ -89,4 +93,122 @@ test "the groups and the proposed dial agree with trying every split" (seed: Int
   spans = proposed_spans(grid)
   expect proposal.groups.map(group => (group.first - 1, group.last - 1)) == spans
   expect proposal.dial.thicknesses == spans.map(span => 16 + 24 * (span.0 + span.1) / (size - 1))
+}
+
+// `blocks` has every block that she has finished on a dial of her own, as the dial and her boxes.
+data Diary { proposal: List<Span>, current: List<Span>, blocks: List<(List<Span>, List<Span>)> }
+
+fn Diary.boxes_on(self, dial: [Span]) -> List<List<Span>> {
+  @blocks.filter(block => block.0 == dial).map(block => block.1)
+}
+
+fn Diary.last_two(self, dial: [Span]) -> List<Int> {
+  scores = @boxes_on(dial).map(boxes => Int(boxes.size))
+  scores[max(0, scores.size - 2)..]
+}
+
+fn Diary.is_confirmed(self, dial: [Span]) -> Bool { @last_two(dial) == [Int(dial.size), dial.size] }
+
+fn Diary.merged(self) -> List<Span>? {
+  boxes = try @boxes_on(@current).last()
+  if boxes.size == 1 {
+    halves: List<Span> = [(0, 4), (5, 8)]
+    return if @current == halves { none } else { halves }
+  }
+
+  if boxes.size == @current.size { return none }
+  boxes.map(box => (@current[box.0].0, @current[box.1].1))
+}
+
+fn Diary.split(self, place: Int) -> List<Span>? {
+  (first, last) = try @current.get(place)
+  if not @is_confirmed(@current) or @current.size > 7 or first == last { return none }
+  thicker_half = (last - first + 1).ceil_div(2)
+  @current[..place].list()
+    + [(first, last - thicker_half), (last - thicker_half + 1, last)]
+    + @current[place + 1..]
+}
+
+fn Diary.listed(self) -> List<List<Span>> {
+  every_dial = List.filled_by(256, cuts => spans_of(cuts, 9))
+  every_dial
+    .filter(dial => dial == @current or dial == @proposal or not @boxes_on(dial).is_empty())
+    .sorted_by(dial => (-dial.size, dial))
+}
+
+fn Diary.printed(self) -> List<Span> {
+  var best = List<Span>()
+  for (dial, _) in @blocks {
+    if @is_confirmed(dial) and dial.size >= best.size { best = dial }
+  }
+
+  if best.is_empty() { @current } else { best }
+}
+
+fn spans_in(own: OwnDial) -> List<Span> {
+  own.runs.map(run => (Int(run.first) - 1, Int(run.last) - 1))
+}
+
+// Takes one step at random, in the shift and in the diary. Most blocks on her own dial are good.
+fn take_step(edit shift: Shift, edit diary: Diary, seed: Int) {
+  var rng = random.new(seed)
+  own = shift.current_dial() else panic("she has played the nine")
+  var asked_for: List<Span>? = none
+  match rng.below(12) {
+    0 => {
+      rows = calls(9, 6, rng.between(0, 3), rng.below(2))
+      expect shift.record(:nine, played_as(Dial.house(9), rows))
+      proposal = proposed_spans(grid_of(rows))
+      if proposal != diary.proposal { diary = Diary { ..diary, proposal, current: proposal } }
+    }
+    1 | 2 => {
+      asked_for = diary.merged()
+      expect shift.refit(:merge(own)) == (asked_for is not none)
+    }
+    3 | 4 | 5 => {
+      place = rng.below(diary.current.size + 1)
+      asked_for = diary.split(place)
+      expect shift.refit(:split(own, place + 1)) == (asked_for is not none)
+    }
+    6 => {
+      place = rng.below(diary.listed().size)
+      asked_for = diary.listed()[place]
+      expect shift.refit(:pick(shift.listed_dials()[place]))
+    }
+    else => {
+      rows = calls(diary.current.size, if rng.below(3) == 0 { 7 } else { 1 }, 1, seed)
+      dial = Dial(diary.current.map(span => 16 + 3 * (span.0 + span.1)))
+      expect shift.record(:own, played_as(dial, rows))
+      diary.blocks.push((diary.current, best_spans(grid_of(rows))))
+    }
+  }
+
+  if asked_for is some(dial) { diary.current = dial }
+}
+
+test "her dials agree with a diary of every block, through any changes and reloads" (seed: Int) {
+  set_time_limit(5m)
+  rows = calls(9, 8, 2, seed)
+  proposal = proposed_spans(grid_of(rows))
+  var shift = Shift()
+  var diary = Diary { proposal, current: proposal, blocks: [] }
+  var rng = random.new(seed)
+  expect shift.record(:nine, played_as(Dial.house(9), rows))
+
+  for _ in 0..40 {
+    take_step(edit shift, edit diary, rng.below(1 << 48))
+    shift = Shift.from_saved(json.encode(shift)) else panic("it should read back")
+    expect shift.current_dial().map(spans_in) == diary.current
+    expect shift.listed_dials().map(spans_in) == diary.listed()
+    for own in shift.listed_dials() {
+      scores = shift.fitting.scores(own)
+      last_two = [scores?.previous, scores?.latest].filter_map(block => block?.kept_apart())
+      expect last_two.map(score => Int(score)) == diary.last_two(spans_in(own))
+      expect shift.fitting.is_confirmed(own) == diary.is_confirmed(spans_in(own))
+    }
+
+    expect shift.printed_dial().map(spans_in) == diary.printed()
+    counted = rounds_played(shift).first_where(row => row.round == :own)
+    expect counted?.kept_apart == diary.last_two(diary.printed()).last()
+  }
 }
