@@ -1,7 +1,7 @@
 // Which of her own dials she's on, how she came by each, and how she has done on it.
 import json { Json }
 import ./dial { Setting }
-import ./groups { Group }
+import ./groups { Group, all_apart_means_named }
 import ./own_dial { OwnDial }
 import ./shift { Outcome }
 
@@ -43,7 +43,11 @@ pub fn Fitting.new() -> Fitting {
 // This is none until she has finished a block on that dial.
 pub fn Fitting.scores(self, own: OwnDial) -> Scores? { @played.get(own) }
 
-pub fn Fitting.played_dials(self) -> List<OwnDial> { @played.keys() }
+pub fn Fitting.played_dials(self) -> List<OwnDial> {
+  claim every own: OwnDial { result.count_of(own) == Int(@scores(own) is not none) }
+
+  @played.keys()
+}
 
 pub fn Fitting.origin(self, own: OwnDial) -> Origin { @origins.get(own) else :proposed }
 
@@ -114,4 +118,21 @@ pub fn Fitting.split_offer(self, own: OwnDial, setting: Setting) -> OwnDial? {
   claim if @is_confirmed(own) { result == own.split(setting) } else { result is none }
 
   if @is_confirmed(own) { own.split(setting) } else { none }
+}
+
+// She's never told that she can hold a dial if she misnamed one of its settings twice in either of
+// her last two blocks on it.
+pub proof fn confirmed_means_named(fitting: Fitting, own: OwnDial, setting: Setting) {
+  require fitting.is_confirmed(own) and setting <= own.size()
+
+  claim fitting.scores(own) is some(scores)
+    and scores.previous is some(previous)
+    and every block in [previous, scores.latest] {
+      block.dial == own.dial() and block.table.cell(setting, setting) >= 3
+    }
+
+  if fitting.scores(own) is some(scores) and scores.previous is some(previous) {
+    all_apart_means_named(previous.table, setting)
+    all_apart_means_named(scores.latest.table, setting)
+  }
 }

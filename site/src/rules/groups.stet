@@ -199,3 +199,15 @@ pub proof fn one_number_keeps_nothing_apart(table: Confusions, number: Setting) 
 
   prove split.size < 2 or (split[0].has(number) and split[1].has(number))
 }
+
+// Keeping all apart takes naming each setting exactly, at least three times in four.
+pub proof fn all_apart_means_named(table: Confusions, setting: Setting) {
+  require finest_split(table).size == table.size and setting <= table.size
+
+  claim 4 * table.cell(setting, setting) >= 3 * table.times_cut(setting)
+
+  // There are as many groups as settings, so each has just one.
+  spec split = finest_split(table)
+  prove split[setting - 1] == Group { first: setting, last: setting }
+  prove split[setting - 1].is_kept_apart(table)
+}

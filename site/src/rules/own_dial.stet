@@ -95,3 +95,11 @@ pub fn OwnDial.split(self, setting: Setting) -> OwnDial? {
   runs.insert(setting, Group { first: border, last: run.last })
   OwnDial { runs }
 }
+
+// A block knows only its thicknesses. No two of her dials share those, so a block that was played
+// on one can't be scored on another.
+pub proof fn thicknesses_tell_dials_apart(a: OwnDial, b: OwnDial) {
+  require a.dial() == b.dial()
+
+  claim a == b
+}

@@ -215,7 +215,9 @@ pub fn Shift.listed_dials(self) -> List<OwnDial> {
   var dials = @fitting.played_dials()
   if @current_dial() is some(own) and not dials.has(own) { dials.push(own) }
   if @proposed_dial() is some(own) and not dials.has(own) { dials.push(own) }
-  dials.sorted_by(own => (-own.size(), own.runs.map(run => run.last)))
+  dials.sort_by(own => own.label())
+  dials.sort_by(own => -own.size())
+  dials
 }
 
 spec fn Shift.is_listed(self, own: OwnDial) -> Bool {
