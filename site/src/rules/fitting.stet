@@ -131,6 +131,7 @@ pub proof fn confirmed_means_named(fitting: Fitting, own: OwnDial, setting: Sett
       block.dial == own.dial() and block.table.cell(setting, setting) >= 3
     }
 
+  // Both blocks kept all apart, and each of their rows has four calls.
   if fitting.scores(own) is some(scores) and scores.previous is some(previous) {
     all_apart_means_named(previous.table, setting)
     all_apart_means_named(scores.latest.table, setting)
