@@ -8,7 +8,7 @@ Telling two slices of bacon apart is easy, but naming one alone is surprisingly 
 4. **Fit your own dial,** which starts by merging the neighbors that you couldn't hold. Merge more until you can hold it, and then split a setting to stretch it.
 5. **Add a second cue** (stripes, length or position) and see whether it helps. Then take your receipt.
 
-Finished blocks are saved in your browser, and nothing is sent anywhere. If the browser won't save them, you can keep playing, and a warning shows between blocks until a save works. If another tab saves meanwhile, this one can't save again until it's reloaded.
+Finished blocks and your dials are saved in your browser, and nothing is sent anywhere. If the browser won't save them, you can keep playing, and a warning shows between blocks until a save works. If another tab saves meanwhile, this one can't save again until it's reloaded.
 
 It's written in Stet, whose pages are experimental. It has been tried only in Chromium.
 
@@ -58,13 +58,17 @@ The proofs are about the code in site/src/rules, and cover the calls that return
 | The proposed dial merges only neighbors | It comes from your latest block on the nine with no cue. Its groups are unbroken runs that cover the old dial in order. It's always smaller, it runs from thin to thick, and each new thickness is midway between its group's ends. If you kept from 2 to 8 groups apart, it has that many settings, and each is a group that you kept apart. At a score of 1 it has two, and at 9 it has eight. | Which groups are chosen in a tie, or at a score of 1 or 9. That's compared with a model that tries every split. |
 | Position and length never hint at thickness, unless announced | Each block makes two new random draws, of which one alone sets its order, and the other alone its chance looks. A lesson's single slice makes a draw of its own. Change a slice's dial and setting, in a block or a lesson, and its look stays the same, apart from the one feature that's the cue. A block has its round's cue. That feature has three levels, which go round in turn, so two neighbors never share one. | That the cue that's announced is the one in use, and that a lesson passes on its own cue. That the other features vary, and that the page starts a new block each time. That the drawing adds no hint of its own, and that a lineup announces its order. |
 | Your score is the most groups that you kept apart | A group is kept apart exactly when the cells in its box add up to at least three quarters of its rows, and to at least half of each row. Every group that's counted passes that test, and no split into more groups would. No setting is in a group when most of its slices were called outside it, and two settings that you mostly gave the same number are in the same group. A perfect block keeps every setting apart, and pressing one key throughout scores 1. The number named exactly is the sum of the diagonal. | That blind guessing on the nine seldom scores more than 1, and that the receipt picks the right figures. |
-| A score goes with the dial that it was earned on | A block is recorded exactly when it's finished and has its round's dial and cue. It replaces that round's score and keeps every other, except that a block on the nine drops your own dial's score exactly when it changes that dial. Starting from a new shift, no change leaves a score beside another dial. Reading a save drops your own dial's score exactly when it's on another dial than the one proposed now, and keeps every other. | Saving and reloading, opening the first version's saves, the warnings when a save fails or can't be read, and two tabs that play at once. |
+| A score goes with the dial that it was earned on | A block is recorded exactly when it's finished and has its round's dial and cue. It becomes that round's latest, and keeps every other round's. Starting from a new shift, no change leaves a score beside another dial. No two of your own dials have the same thicknesses. | Saving and reloading, opening earlier versions' saves, the warnings when a save fails or can't be read, and two tabs that play at once. |
+| Only a block on a dial changes that dial's scores | A block on your current dial becomes its latest, and the one before is kept. No other block changes a dial's scores, and nor does a merge, a split, a pick or the warm-up. Reading a save keeps them all. An earlier page's block becomes your first on the proposal if it was played on that, and is otherwise dropped. A new shift has none. | That they're written to the save, and that a stopped block isn't scored. |
+| A dial is confirmed by its last two blocks | It's confirmed exactly when it has two blocks, and both scored its full size. Then both were played on that dial's thicknesses, and in both you named every setting exactly at least three times in four. | That the results, the list and the receipt say so. |
+| Your dial is two to eight runs that cover the nine | That holds for every dial, however it's made, and each setting is midway between its run's ends. A merge or a split is made exactly when the rules above offer it, and gives the dial that they describe. That dial becomes current, as does one that you pick from your list. Nothing else changes your dial, except that a new proposal becomes current. | Which buttons show and what they ask for, that the lesson opens, and what it says about how the dial came about. |
+| Your list, and the receipt's dial | The list has each dial that you've played, the current one and the latest proposal, once each and largest first, and no other. The dial that's chosen for the receipt is the largest that's confirmed, the one played last in a tie, or else the current one. | What the list's rows and the receipt show, and that the chart, the rounds and the headline count that dial's block. The rules are also compared with a diary of every block, through random merges, splits, picks and reloads. |
 | A cue's verdict follows the scores | "Helped" or "hurt" needs a gap of at least 4 slices in that direction, and a gap of 9 always gets one. You're only told that there was no room to gain if you'd already named at least 33 of the 36. | The exact threshold, which is compared with the textbook formula for every pair of scores. That the page judges by that cue's two figures. |
 | A cue keeps its two figures | They're the number that you named with the cue, and the number in your latest block on the nine as the cue's block is recorded. No other block changes them, and nor does the warm-up. Reading a save keeps them, and a cue that was saved without them gets the nine in that save. | That they're written to the save, that the results and the receipt show them, and the remark about a newer figure. |
 
-It's also proved, on Stet's experimental model of a page, that the function that erases a shift is called only after a yes in a dialog. The compiler checks that only that function and the two that record a result can save, that the page's code never uses the network, and that only rules/play can deal a block.
+It's also proved, on Stet's experimental model of a page, that the function that erases a shift is called only after a yes in a dialog. The compiler checks that only that function, the two that record a result and the one that changes your dial can save, that the page's code never uses the network, and that only rules/play can deal a block.
 
-**Checked at run time.** A saved shift is checked as it's read: its dials must rise, and its tables must be whole, with equal rows. If it fails, you get a new shift, and a message says so until you finish the warm-up or a block. At the next save, the old text is kept under the key `shift.unread`.
+**Checked at run time.** A saved shift is checked as it's read: its dials must rise, and its tables must be whole, with equal rows. Your own dials must cover the nine, and have only their own blocks. If it fails, you get a new shift, and a message says so until you finish the warm-up or a block. At the next save, the old text is kept under the key `shift.unread`.
 
 **Not checked.** The browser's random draws are taken to be unpredictable. A save that was edited by hand can pair a score with another dial than its round's. If two tabs save within a few milliseconds of each other, one result can be lost, since a browser has no lock on that storage. A browser that crashes can lose a result that it has only just saved.
 
@@ -73,6 +77,9 @@ It's also proved, on Stet's experimental model of a page, that the function that
 - **Kept apart.** The score counts groups of neighbors. The usual measure, bits of information, flatters guesses in a block this short. Four slices a setting is still few, so a score can move from one try to the next. It's a game, and not a clinical test.
 - **The dials** all run from 1.6 to 6.4 mm in even steps. You may play them in any order, but your own dial and the cues wait for the nine.
 - **The proposal** is always smaller and always has at least two settings. If you keep all nine apart, only your closest pair is merged. If you keep none apart, you get a thin half and a thick half.
+- **A dial's score** in your list is how many settings you kept apart, with the earlier of the two first. Dials of one size are in the order of their runs.
+- **A dial that you pick** opens on its lesson too, which tells how you last came by it, by a proposal, a merge or a split. A split is offered on a confirmed dial's lesson as well as its results.
+- **The "Your dial" ticket** is ticked while the current dial has a block.
 - **A cue** is tried on the same nine settings, and counts as helping if it raises your exact calls by two standard errors. It's usually played later, so practice is mixed in with it, and the page says so when the cue helped.
 - **Looks are left to chance,** and aren't balanced across settings. If each setting got each length exactly once, the lengths that you'd seen would hint at what's left.
 - **The table is hidden during a block,** since its row totals would show which settings are still to come.
@@ -85,9 +92,9 @@ It's also proved, on Stet's experimental model of a page, that the function that
 
 | In site/src | What it has |
 |-|-|
-| rules/ | Dials, blocks and their steps, samples, tables, groups, the proposal and the verdict, with their claims. There are no vars or views here |
+| rules/ | Dials, blocks and their steps, samples, tables, groups, the proposal, your own dials and their fitting, and the verdict, with their claims. There are no vars or views here |
 | counter, run, warm_up, progress, commands | The state: where you are, the block in play and its pace, the warm-up, what's saved, and the keys |
 | screens/ | A view for each screen, with its page tests |
 | drawings/ | The bacon, the paper, the slicer and the charts, in SVG |
 
-The page uses Stet's look, tabs, dialog, toasts, tooltips, shortcuts and icons, and extra/data_table for the list of rounds. The table of confusions doesn't use extra/data_table. It's a square matrix with headings on both sides and boxes that span cells, its order must never change, and ten of that part's columns, at 48 pixels or more, wouldn't fit a phone.
+The page uses Stet's look, tabs, dialog, toasts, tooltips, shortcuts and icons, and extra/data_table for the lists of rounds and of your dials. The table of confusions doesn't use extra/data_table. It's a square matrix with headings on both sides and boxes that span cells, its order must never change, and ten of that part's columns, at 48 pixels or more, wouldn't fit a phone.
