@@ -5,7 +5,7 @@ Telling two slices of bacon apart is easy, but naming one alone is surprisingly 
 1. **Warm up** by picking the thicker of two neighboring slices.
 2. **Learn a dial** of 3, 5, 7 and then 9 settings. Call each slice's number, by clicking or typing it.
 3. **Read your table of confusions** after each block, which shows how many settings you really kept apart.
-4. **Fit your own dial,** which starts by merging the neighbors that you couldn't hold. Merge more until you can hold it, and then split a setting to stretch it.
+4. **Fit your own dial,** which starts by merging the neighbors that you couldn't hold. Merge more, or join just your worst mix-up, until you can hold it, and then split a setting to stretch it.
 5. **Add a second cue** (stripes, length or position) and see whether it helps. Then take your receipt.
 
 Finished blocks and your dials are saved in your browser, and nothing is sent anywhere. If the browser won't save them, you can keep playing, and a warning shows between blocks until a save works. If another tab saves meanwhile, this one can't save again until it's reloaded.
@@ -26,25 +26,29 @@ It's written in Stet, whose pages are experimental. It has been tried only in Ch
 6. **A shift that an earlier page saved still opens,** and its tables are scored by today's rule. If that changes your own dial, your score on the old one is dropped, and otherwise it counts as your first block on that dial. A cue that was saved without its plain figure is judged against the nine in that save, and keeps that from then on. An earlier page leaves out what it doesn't know whenever it saves, so that also goes for a tab that still has it open. Such a save loses your dials and their blocks.
 7. **If a saved shift can't be read, you're told so,** and that this is a new one. Its text is kept.
 
-The owner accepts the limits for saves edited by hand, two tabs and a crash, which are under "Not checked" below, and the choices for lineups, short windows and a tab that runs an older page.
+The owner accepts the limits for saves edited by hand, two tabs and a crash, which are under "Not checked" below, and the choices for lineups, short windows and a tab that runs an older page. So too for a picked dial's lesson, the "Your dial" ticket, another tab's change during a block, and keeping only two blocks a dial. The tickets may scroll sideways at 540 wide.
 
 ## Your own dial
 
 These must always hold:
 
 - A dial is called confirmed only if your last two blocks on that very dial kept every setting apart.
-- However you merge and split, your dial has two to eight settings, which are unbroken runs that cover the shop's nine once, in order.
+- However you merge, join and split, your dial has two to eight settings, which are unbroken runs that cover the shop's nine once, in order.
 - Only finishing a block on a dial, or starting a new shift, changes that dial's scores.
+- The count in your worst mix-up is what your table shows, and no other pair has more.
+- Nothing is joined unless you ask, and joining changes no dial's scores.
 
 And this is how it's fitted:
 
 - **You have one current dial,** which starts as the proposal. Each setting is cut midway between the ends of its run. The lesson shows the runs, and says how the dial came about.
-- **It's confirmed** exactly when your last two finished blocks on it each kept all of its settings apart. Blocks on other dials don't matter, and a later miss takes that away. The results say that it's confirmed, or how many good blocks it needs.
+- **It's confirmed** exactly when your last two finished blocks on it each kept all of its settings apart. Blocks on other dials don't matter, and a later miss takes that away. The results say that it's confirmed, or how many good blocks it needs. Until it's confirmed, their red button is "Try again", and after that it's "Next: Second cue".
 - **Merging** is offered with the results, if your latest block on it didn't keep all apart. Each box becomes one setting. If they all ran together you get 1–5 and 6–9, and on that dial there's no offer.
-- **Splitting** is offered on a confirmed dial of up to seven settings, for each that stands for two or more of the shop's. The thicker half gets the odd one. Nothing merges or splits unless you ask, and the dial that results becomes current and opens on its lesson.
+- **Your worst mix-up** is named with the results, if your latest block on it didn't keep all apart. It's the two settings that you most often called by each other's number, counting both ways, whether or not they're neighbors. A tie goes to the thicker pair.
+- **Joining** is offered beside the merge, even if both would give the same dial. It makes one setting of your worst mix-up, and leaves the others. It isn't offered if the two aren't neighbors, since a setting is an unbroken run, or on a dial of two, since a dial has at least two settings. The results then say why.
+- **Splitting** is offered on a confirmed dial of up to seven settings, for each that stands for two or more of the shop's. The thicker half gets the odd one. Nothing merges, joins or splits unless you ask, and the dial that results becomes current and opens on its lesson.
 - **Your list** has each dial that you've finished a block on, the current one and the latest proposal, largest first. You can make any of them current, and it still has its blocks.
 - **Replaying the nine** drops nothing. If it changes the proposal, the new one becomes current.
-- **The receipt prints** your confirmed dial with the most settings, and in a tie the one that you played last. If none is confirmed, it prints the current one. It says which it is.
+- **The receipt prints** your confirmed dial with the most settings, and in a tie the one that you played last. If none is confirmed, it prints the current one. It says which it is. On the slip, each item is set clearly apart from its figure.
 
 ## The rules, and how each is checked
 
@@ -78,7 +82,8 @@ It's also proved, on Stet's experimental model of a page, that the function that
 - **The dials** all run from 1.6 to 6.4 mm in even steps. You may play them in any order, but your own dial and the cues wait for the nine.
 - **The proposal** is always smaller and always has at least two settings. If you keep all nine apart, only your closest pair is merged. If you keep none apart, you get a thin half and a thick half.
 - **A dial's score** in your list is how many settings you kept apart, with the earlier of the two first. Dials of one size are in the order of their runs.
-- **A dial that you pick** opens on its lesson too, which tells how you last came by it, by a proposal, a merge or a split. A split is offered on a confirmed dial's lesson as well as its results.
+- **The thicker of two pairs** is the one whose numbers add up to more. If that's a tie too, as with 1 and 4 against 2 and 3, it's the pair that's closer together.
+- **A dial that you pick** opens on its lesson too, which tells how you last came by it, by a proposal, a merge, a join or a split. A split is offered on a confirmed dial's lesson as well as its results.
 - **The "Your dial" ticket** is ticked while the current dial has a block.
 - **A cue** is tried on the same nine settings, and counts as helping if it raises your exact calls by two standard errors. It's usually played later, so practice is mixed in with it, and the page says so when the cue helped.
 - **Looks are left to chance,** and aren't balanced across settings. If each setting got each length exactly once, the lengths that you'd seen would hint at what's left.
