@@ -27,7 +27,7 @@ pub const four_as_three: List<Text> = ["1111", "2222", "3333", "3333"]
 pub const one_slip: List<Text> = ["1111", "2223", "3333"]
 const all_ones = List.filled(8, "1111")
 
-fn after_proposal() -> BrowserTab {
+pub fn after_proposal() -> BrowserTab {
   tab = after_nine(nine_as_four)
   tab.click("Your dial")
   tab

@@ -6,6 +6,7 @@ import ./dial { Dial, DialSize, Setting, most_settings }
 import ./fitting { Fitting, Origin }
 import ./groups { Group, finest_split, is_clear_split }
 import ./look { Cue }
+import ./mix_up { MixUp, worst_in }
 import ./own_dial { OwnDial }
 import ./pairs { PairsRight }
 import ./proposal { Proposal, propose }
@@ -61,6 +62,11 @@ pub fn Outcome.kept_apart(self) -> Size {
 }
 
 pub fn Outcome.keeps_all_apart(self) -> Bool { @kept_apart() == @dial.size() }
+
+// A slip or two isn't worth naming if she still kept all apart.
+pub fn Outcome.worst_mix_up(self) -> MixUp? {
+  if @keeps_all_apart() { none } else { worst_in(@table) }
+}
 
 // A change of dial that she asks for. A merge or a split names the dial that she was looking at,
 // since another tab may have moved her on.

@@ -5,7 +5,7 @@ import ../progress
 import ../rules/confusions { Confusions }
 import ../rules/own_dial { OwnDial }
 import ../rules/proposal { Basis }
-import ../rules/shift { Shift }
+import ../rules/shift { Outcome, Shift }
 
 pub view HowItWasMade() {
   own = progress.shift.current_dial() else return
@@ -43,6 +43,13 @@ pub view AgainstFullDial(table: Confusions) {
     <strong>"{table.percent_right()}%"</strong>
     " on your dial, against {full.table.percent_right()}% on the shop's nine."
   </p>
+}
+
+pub view WorstMixUp(outcome: Outcome) {
+  worst = outcome.worst_mix_up() else return
+  slices = worst.slices(outcome.table).with_noun("slice", "slices")
+
+  <p class="finding mix-up">"Your worst mix-up was {worst.label()}, on {slices}."</p>
 }
 
 pub view Confirmation() {

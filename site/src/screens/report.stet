@@ -4,7 +4,7 @@ import ../rules/groups { Group, finest_split }
 import ../rules/shift { Outcome, Round }
 import ./cues { CuePicker, DidItHelp }
 import ./matrix { Matrix }
-import ./own_dial { AgainstFullDial, Confirmation, MergeButton, SplitButtons }
+import ./own_dial { AgainstFullDial, Confirmation, MergeButton, SplitButtons, WorstMixUp }
 
 pub view Report(round: Round, outcome: Outcome) {
   live table = outcome.table
@@ -18,6 +18,7 @@ pub view Report(round: Round, outcome: Outcome) {
       <p class="tally">"You named {@table.right()} of {@table.total()} slices exactly."</p>
       if round == :own {
         <AgainstFullDial table={@table}/>
+        <WorstMixUp outcome={outcome}/>
         <Confirmation/>
       }
       if round.cue is not none { <DidItHelp round={round}/> }

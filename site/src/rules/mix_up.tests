@@ -1,0 +1,23 @@
+import ./helpers { table_of }
+
+fn worst_of(rows: [Str]) -> Text {
+  table = table_of(rows)
+  "{worst_in(table).label()} on {worst_in(table).slices(table)}"
+}
+
+test "a mix-up counts both ways" {
+  expect worst_of(["2211", "1222", "3333", "3344"]) == "1 and 2 on 3"
+  expect worst_of(["2222", "1111"]) == "1 and 2 on 8"
+}
+
+test "the worst one needn't be between neighbors" {
+  expect worst_of(["3311", "2222", "1333", "3344"]) == "1 and 3 on 3"
+}
+
+test "a tie goes to the thicker pair, and then to the closer" {
+  expect worst_of(["1111", "1322", "3333", "4444"]) == "2 and 3 on 1"
+  expect worst_of(["1111", "2222", "3333", "1244"]) == "2 and 4 on 1"
+  expect worst_of(["5511", "2222", "3333", "3344", "5555"]) == "3 and 4 on 2"
+  expect worst_of(["1111", "3322", "3333", "4444", "1155"]) == "1 and 5 on 2"
+  expect worst_of(["4411", "3322", "3333", "4444"]) == "2 and 3 on 2"
+}
