@@ -1,21 +1,25 @@
-// Shifts that the first version of the page saved. Their text is written out here, so that it
+// Shifts that earlier versions of the page saved. Their text is written out here, so that it
 // doesn't change along with today's types.
 import test_tabs { css }
 import ./apprentice {
   all_right, blurred_nine, nine_dial, one_slip_each, one_too_high, replay_nine, open_saved,
   confirmation, eight_dial, play_again, receipt_lines, slices_on_paper, table_rows, three_dial,
 }
+import ./fitting { dial_of_four, dial_of_three, four_as_three, listed, nine_as_four }
 
 with test_tabs
 
 fn old_block(round: Str, dial: [Int], rows: [Text]) -> Text {
+  `["` + round + `",` + old_outcome(dial, rows) + `]`
+}
+
+fn old_outcome(dial: [Int], rows: [Text]) -> Text {
   answers = List.filled_by(
     4 * dial.size,
     i => `{"cut":` + "{i / 4 + 1}" + `,"called":` + "{Char(rows[i / 4][i % 4])}" + `}`,
   )
   thicknesses = dial.map(thickness => "{thickness}").join(",")
-  `["ROUND",{"dial":{"thicknesses":[DIAL]},"table":{"size":SIZE,"answers":[ANSWERS]}}]`
-    .replace("ROUND", round)
+  `{"dial":{"thicknesses":[DIAL]},"table":{"size":SIZE,"answers":[ANSWERS]}}`
     .replace("DIAL", thicknesses)
     .replace("SIZE", "{dial.size}")
     .replace("ANSWERS", answers.join(","))
@@ -108,4 +112,47 @@ test "an old block on her own dial is her first on it, so one more good one conf
   expect confirmation(tab) == "This dial is confirmed."
   expect receipt_lines(tab).has("Your dial: confirmed")
   expect receipt_lines(tab).last() == "Adding stripes: hurt (36 to 27)"
+}
+
+fn old_dial(runs: [(Int, Int)]) -> Text {
+  parts = runs.map(run => `{"first":` + "{run.0}" + `,"last":` + "{run.1}" + `}`)
+  `{"runs":[` + parts.join(",") + `]}`
+}
+
+// The page before joining saved this. She has come by a dial in each of the four ways that it knew.
+fn shift_with_dials() -> Text {
+  (
+    `{"outcomes":[NINE],"plain_scores":[],"fitting":{"chosen":STRETCHED,"origins":[`
+      + `[FOUR,"proposed"],[THREE,"merged"],[HALVES,"halved"],`
+      + `[STRETCHED,{"split":{"first":4,"last":9}}]],"played":[`
+      + `[FOUR,{"latest":MIXED,"turn":1}],[THREE,{"previous":GOOD,"latest":GOOD,"turn":5}],`
+      + `[HALVES,{"latest":EASY,"turn":3}]],"turns":5}}`
+  )
+    .replace("NINE", old_block("nine", nine_dial, nine_as_four))
+    .replace("FOUR", old_dial([(1, 1), (2, 3), (4, 5), (6, 9)]))
+    .replace("THREE", old_dial([(1, 1), (2, 3), (4, 9)]))
+    .replace("HALVES", old_dial([(1, 5), (6, 9)]))
+    .replace("STRETCHED", old_dial([(1, 1), (2, 3), (4, 6), (7, 9)]))
+    .replace("MIXED", old_outcome(dial_of_four, four_as_three))
+    .replace("GOOD", old_outcome(dial_of_three, all_right))
+    .replace("EASY", old_outcome([28, 55], all_right))
+}
+
+test "a save from before joining opens with all of its dials, their blocks and their stories" {
+  tab = open_saved(shift_with_dials())
+  expect listed(tab) == [
+    "1, 2–3, 4–5, 6–9 | 3 of 4 | Not yet confirmed | Use",
+    "1, 2–3, 4–6, 7–9 | Not played | Not yet confirmed | Current",
+    "1, 2–3, 4–9 | 3 of 3, then 3 of 3 | Confirmed | Use",
+    "1–5, 6–9 | 2 of 2 | Not yet confirmed | Use",
+  ]
+  expect tab.has_text(css(".origin"), "You split the setting that stood for the shop's 4–9")
+  for (runs, story) in [
+    ("1–5, 6–9", "Your settings all ran together"),
+    ("1, 2–3, 4–9", "You merged what you mixed up"),
+    ("1, 2–3, 4–5, 6–9", "Each box in your table for the full dial"),
+  ] {
+    tab.click("Use {runs}")
+    expect tab.has_text(css(".origin"), story)
+  }
 }
