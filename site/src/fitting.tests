@@ -57,7 +57,7 @@ pub fn listed(tab: BrowserTab) -> List<Text> {
 }
 
 // The receipt's lines about her dial.
-fn printed(tab: BrowserTab) -> List<Text> {
+pub fn printed(tab: BrowserTab) -> List<Text> {
   receipt_lines(tab).filter(line => line.starts_with("Your"))
 }
 

@@ -1,11 +1,14 @@
 // Shifts that earlier versions of the page saved. Their text is written out here, so that it
 // doesn't change along with today's types.
+import json { Json }
 import test_tabs { css }
 import ./apprentice {
   all_right, blurred_nine, nine_dial, one_slip_each, one_too_high, replay_nine, open_saved,
   confirmation, eight_dial, play_again, receipt_lines, slices_on_paper, table_rows, three_dial,
 }
 import ./fitting { dial_of_four, dial_of_three, four_as_three, listed, nine_as_four }
+import ./rules/groups { Group }
+import ./rules/own_dial { OwnDial }
 
 with test_tabs
 
@@ -155,4 +158,21 @@ test "a save from before joining opens with all of its dials, their blocks and t
     tab.click("Use {runs}")
     expect tab.has_text(css(".origin"), story)
   }
+}
+
+// What that page makes of the origins in a save. If it can't read them, it starts a new shift.
+type OldOrigin is Json = proposed | merged | halved | split(run: Group)
+data OldFitting is Json { origins: Map<OwnDial, OldOrigin> }
+data OldShift is Json { fitting: OldFitting }
+
+test "she can join from such a save, and the page before joining can still read what's saved" {
+  tab = open_saved(shift_with_dials())
+  for control in ["Use 1, 2–3, 4–5, 6–9", "Last results", "Join just 3 and 4"] {
+    tab.click(control)
+  }
+
+  expect tab.has_text(css(".origin"), "You joined your worst mix-up")
+
+  saved = json.decode<OldShift>(tab.stored(:local, "shift") else "")
+  expect saved.fitting.origins.values()[..3] == [OldOrigin.proposed, :merged, :halved]
 }

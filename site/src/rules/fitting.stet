@@ -2,6 +2,7 @@
 import json { Json }
 import ./dial { Setting }
 import ./groups { Group, all_apart_means_named }
+import ./mix_up { MixUp }
 import ./own_dial { OwnDial }
 import ./shift { Outcome }
 
@@ -11,13 +12,16 @@ pub data Scores { previous: Outcome?, latest: Outcome, turn: Int }
 pub Scores is Json
 
 // How she last came by a dial. `halved` is a merge in which every setting ran together.
-pub type Origin = proposed | merged | halved | split(run: Group)
+pub type Origin = proposed | merged | halved | joined | split(run: Group)
 pub Origin is Json
 
 pub type Fitting {
   // While this is none, as it is in an earlier page's save, she's on the proposal.
   pub readonly chosen: OwnDial? = none,
   origins: Map<OwnDial, Origin> = Map(),
+  // An earlier page skips a field that it doesn't know, but an origin that it doesn't know would
+  // make the whole shift unreadable. So a join is saved as a merge, and marked here.
+  joins: Set<OwnDial> = Set(),
   played: Map<OwnDial, Scores> = Map(),
   turns: Int = 0,
 }
@@ -49,13 +53,21 @@ pub fn Fitting.played_dials(self) -> List<OwnDial> {
   @played.keys()
 }
 
-pub fn Fitting.origin(self, own: OwnDial) -> Origin { @origins.get(own) else :proposed }
+pub fn Fitting.origin(self, own: OwnDial) -> Origin {
+  if @joins.has(own) { :joined } else { @origins.get(own) else :proposed }
+}
 
 pub fn Fitting.move_to(edit self, own: OwnDial, origin: Origin) {
   claim @chosen == own and @origin(own) == origin
 
   @chosen = own
-  @origins[own] = origin
+  if origin == :joined {
+    @origins[own] = :merged
+    @joins.add(own)
+  } else {
+    @origins[own] = origin
+    _ = @joins.swap_remove(own)
+  }
 }
 
 pub fn Fitting.record(edit self, own: OwnDial, outcome: Outcome) {
@@ -111,6 +123,11 @@ pub fn Fitting.best_confirmed(self) -> OwnDial? {
 // What a merge would make of the dial, which goes by her latest block on it.
 pub fn Fitting.merge_offer(self, own: OwnDial) -> OwnDial? {
   own.merged((try @scores(own)).latest.table)
+}
+
+// She may join only the worst mix-up of her latest block on the dial.
+pub fn Fitting.join_offer(self, own: OwnDial, pair: MixUp) -> OwnDial? {
+  if @scores(own)?.latest.worst_mix_up() == pair { own.joined(pair) } else { none }
 }
 
 // She may stretch only a dial that she can hold.

@@ -7,6 +7,8 @@ pub data MixUp { thinner: Setting, thicker: Setting } where thinner < thicker
 
 pub fn MixUp.label(self) -> Text { "{@thinner} and {@thicker}" }
 
+pub fn MixUp.are_neighbors(self) -> Bool { @thicker - @thinner == 1 }
+
 // How many slices of either setting were called by the other's number.
 pub fn MixUp.slices(self, table: Confusions) -> Int {
   table.cell(@thinner, @thicker) + table.cell(@thicker, @thinner)

@@ -3,6 +3,7 @@ import json { Json }
 import ./confusions { Confusions }
 import ./dial { Dial, Setting, most_settings }
 import ./groups { Group, covers, finest_split }
+import ./mix_up { MixUp }
 import ./proposal { cut_midway, halves, is_midway }
 
 // Two dials with the same runs are the same dial, however she came by them.
@@ -64,6 +65,19 @@ pub fn OwnDial.merged(self, table: Confusions) -> OwnDial? {
   kept = finest_split(table)
   runs = if kept.size == 1 { halves(most_settings) } else { kept.map(box => @run_of(box)) }
   if kept.size >= @size() or runs == @runs { return none }
+  OwnDial { runs }
+}
+
+// The dial in which those two settings are one. This is none unless they're neighbors, since a
+// setting is an unbroken run, and unless that leaves at least two.
+pub fn OwnDial.joined(self, pair: MixUp) -> OwnDial? {
+  require pair.thicker <= @size()
+
+  if not pair.are_neighbors() or @size() == 2 { return none }
+
+  var runs = @runs
+  runs[pair.thinner - 1] = @run_of(Group { first: pair.thinner, last: pair.thicker })
+  _ = runs.remove(pair.thicker - 1)
   OwnDial { runs }
 }
 

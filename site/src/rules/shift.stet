@@ -68,9 +68,9 @@ pub fn Outcome.worst_mix_up(self) -> MixUp? {
   if @keeps_all_apart() { none } else { worst_in(@table) }
 }
 
-// A change of dial that she asks for. A merge or a split names the dial that she was looking at,
+// A change of dial that she asks for. A merge, a join or a split names what she was looking at,
 // since another tab may have moved her on.
-pub type Refit = merge(OwnDial) | split(OwnDial, Setting) | pick(OwnDial)
+pub type Refit = merge(OwnDial) | join(OwnDial, MixUp) | split(OwnDial, Setting) | pick(OwnDial)
 
 pub type Shift {
   pub readonly pairs_right: PairsRight? = none,
@@ -344,6 +344,8 @@ spec fn Shift.offer(self, request: Refit) -> OwnDial? {
   match request {
     :merge(own) if own == @current_dial() and @outcome(:own) is some(latest) =>
       own.merged(latest.table)
+    :join(own, pair) if own == @current_dial() and @outcome(:own)?.worst_mix_up() == pair =>
+      own.joined(pair)
     :split(own, setting) if own == @current_dial() and @fitting.is_confirmed(own) =>
       own.split(setting)
     :pick(own) if @outcome(:nine) is not none and @is_listed(own) => own
@@ -357,6 +359,7 @@ fn Shift.answer_to(self, request: Refit) -> (OwnDial, Origin)? {
       has_one_box = @outcome(:own)?.kept_apart() == 1
       (try @fitting.merge_offer(own), if has_one_box { Origin.halved } else { Origin.merged })
     }
+    :join(own, pair) if own == @current_dial() => (try @fitting.join_offer(own, pair), Origin.joined)
     :split(own, setting) if own == @current_dial() =>
       (try @fitting.split_offer(own, setting), Origin.split(own.runs[setting - 1]))
     :pick(own) if @outcomes.has(:nine) and @listed_dials().has(own) => (own, @fitting.origin(own))

@@ -25,6 +25,8 @@ fn origin_of(own: OwnDial, shift: Shift) -> Text {
       "You merged what you mixed up on a larger dial. Each box in that table is now one setting."
     :halved =>
       "Your settings all ran together, so start again with just a thin half and a thick half."
+    :joined =>
+      "You joined your worst mix-up on a larger dial. Those two settings are now one. Is that enough?"
     :split(run) => "You split the setting that stood for the shop's {run.label()} in two. Can you hold them apart?"
   }
 }
@@ -49,7 +51,14 @@ pub view WorstMixUp(outcome: Outcome) {
   worst = outcome.worst_mix_up() else return
   slices = worst.slices(outcome.table).with_noun("slice", "slices")
 
-  <p class="finding mix-up">"Your worst mix-up was {worst.label()}, on {slices}."</p>
+  <p class="finding mix-up">
+    <span>"Your worst mix-up was {worst.label()}, on {slices}."</span>
+    if not worst.are_neighbors() {
+      " They aren't neighbors, so they can't be joined on their own."
+    } else if outcome.dial.size() == 2 {
+      " A dial needs two settings, so they can't be joined."
+    }
+  </p>
 }
 
 pub view Confirmation() {
@@ -78,6 +87,15 @@ pub view MergeButton() {
 
   if progress.shift.fitting.merge_offer(own) is not none {
     <button class="refit" on.click={counter.refit(:merge(own))}>"Merge what I mixed up"</button>
+  }
+}
+
+pub view JoinButton(outcome: Outcome) {
+  own = progress.shift.current_dial() else return
+  worst = outcome.worst_mix_up() else return
+
+  if progress.shift.fitting.join_offer(own, worst) is not none {
+    <button class="refit" on.click={counter.refit(:join(own, worst))}>"Join just {worst.label()}"</button>
   }
 }
 

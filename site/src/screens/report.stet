@@ -4,7 +4,7 @@ import ../rules/groups { Group, finest_split }
 import ../rules/shift { Outcome, Round }
 import ./cues { CuePicker, DidItHelp }
 import ./matrix { Matrix }
-import ./own_dial { AgainstFullDial, Confirmation, MergeButton, SplitButtons, WorstMixUp }
+import ./own_dial { AgainstFullDial, Confirmation, JoinButton, MergeButton, SplitButtons, WorstMixUp }
 
 pub view Report(round: Round, outcome: Outcome) {
   live table = outcome.table
@@ -44,6 +44,7 @@ pub view Report(round: Round, outcome: Outcome) {
       <button on.click={counter.study_again()}>"Try again"</button>
       if round == :own {
         <MergeButton/>
+        <JoinButton outcome={outcome}/>
         <SplitButtons/>
       }
     </div>
