@@ -51,6 +51,8 @@ fn splits(tab: BrowserTab) -> List<Text> {
   tab.texts(css("button")).filter(label => label.starts_with("Split"))
 }
 
+pub fn red_buttons(tab: BrowserTab) -> List<Text> { tab.texts(css("button.primary")) }
+
 // Each row of her list: its runs, its last two scores, whether it's confirmed, and its button.
 pub fn listed(tab: BrowserTab) -> List<Text> {
   tab.texts(css(".dials tbody td")).chunks(4).map(row => row.join(" | "))
@@ -130,6 +132,24 @@ test "a block that's stopped doesn't count toward confirming, or against it" {
   ]
 }
 
+test "her dial's red button is to try again, for as long as the dial isn't confirmed" {
+  set_time_limit(2m)
+  tab = after_proposal()
+  play_block(tab, dial_of_four, ["1111", "2223", "3333", "4444"])
+  expect red_buttons(tab) == ["Try again"]
+  play_again(tab, dial_of_four, all_right)
+  expect red_buttons(tab) == ["Next: Second cue"]
+  play_again(tab, dial_of_four, four_as_three)
+  expect red_buttons(tab) == ["Try again"]
+
+  // She can still move on, and the other rounds don't go by her dial.
+  tab.click("Next: Second cue")
+  play_block(tab, nine_dial, all_right)
+  expect red_buttons(tab) == ["Next: Receipt"]
+  tab.click("9 settings")
+  expect red_buttons(tab) == ["Next: Your dial"]
+}
+
 test "a split halves one setting, and merging back finds the old dial still confirmed" {
   set_time_limit(2m)
   tab = after_confirming()
@@ -140,6 +160,7 @@ test "a split halves one setting, and merging back finds the old dial still conf
 
   tab.click("Your dial")
   play_block(tab, stretched, four_as_three)
+  expect red_buttons(tab) == ["Try again"]
   expect own_round(tab) == ["Your own dial", "3 of 3", "11 of 12 (92%)", "3/3"]
 
   tab.click("Your dial")

@@ -4,7 +4,8 @@ import ./apprentice {
   after_nine, all_right, confirmation, eight_dial, play_again, play_block, table_rows, thicknesses,
 }
 import ./fitting {
-  after_proposal, dial_of_four, dial_of_three, four_as_three, listed, merge, printed, stretched,
+  after_proposal, dial_of_four, dial_of_three, four_as_three, listed, merge, printed, red_buttons,
+  stretched,
 }
 
 with test_tabs
@@ -52,7 +53,7 @@ test "none is named or offered if she kept all apart, or on the nine" {
 test "a join waits until she asks, takes a smaller step than the merge, and outlasts a reload" {
   set_time_limit(2m)
   tab = after_block(two_mix_ups)
-  expect offers(tab) == [merge, "Join just 3 and 4"]
+  expect offers(tab) == [merge, "Join just 3 and 4"] and red_buttons(tab) == ["Try again"]
   tab.click("Try again")
   expect thicknesses(tab) == dial_of_four and offers(tab).is_empty()
 

@@ -1,5 +1,6 @@
 // How a finished block went.
 import ../counter
+import ../progress
 import ../rules/groups { Group, finest_split }
 import ../rules/shift { Outcome, Round }
 import ./cues { CuePicker, DidItHelp }
@@ -9,6 +10,11 @@ import ./own_dial { AgainstFullDial, Confirmation, JoinButton, MergeButton, Spli
 pub view Report(round: Round, outcome: Outcome) {
   live table = outcome.table
   live groups = finest_split(@table)
+
+  // The red button keeps her on her own dial until she can hold it.
+  live should_stay = round == :own
+    and progress.shift.current_dial() is some(own)
+    and not progress.shift.fitting.is_confirmed(own)
 
   <div class="station report">
     <div class="words">
@@ -39,9 +45,9 @@ pub view Report(round: Round, outcome: Outcome) {
     <div class="stage sheet"><Matrix table={@table} groups={@groups}/></div>
     <div class="actions">
       if counter.stage.next() is some(next) {
-        <button class="primary" on.click={counter.lead_to(next)}>"Next: {next.label}"</button>
+        <button class.primary={not @should_stay} on.click={counter.lead_to(next)}>"Next: {next.label}"</button>
       }
-      <button on.click={counter.study_again()}>"Try again"</button>
+      <button class.primary={@should_stay} on.click={counter.study_again()}>"Try again"</button>
       if round == :own {
         <MergeButton/>
         <JoinButton outcome={outcome}/>
