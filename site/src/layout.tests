@@ -6,6 +6,7 @@ import ./apprentice {
 import ./fitting {
   dial_of_four, dial_of_three, four_as_three, merge, nine_as_four, one_slip, stretched,
 }
+import ./joining { two_mix_ups }
 
 with test_tabs
 
@@ -240,6 +241,39 @@ test "she can merge, confirm, split and pick on a phone held either way, or by k
   expect thicknesses(tab) == [16, 25, 34, 43, 58]
   choose_ticket(tab, hands, "Receipt")
   expect tab.is_visible("confirmed") and tab.is_visible("5.8 mm (shop 7–9)")
+}
+
+// Each amount is at least two characters clear of its item, or else is on the line below.
+fn expect_receipt_set_apart(tab: BrowserTab) {
+  amounts = tab.bounding_boxes(css(".slip dd"))
+  for i, item in tab.bounding_boxes(css(".slip dt")) {
+    expect amounts[i].x >= item.x + item.width + 20.0 or amounts[i].y > item.y + item.height - 1.0
+  }
+}
+
+test "she can join her worst mix-up and read her receipt on a phone, or by keyboard alone" {
+  set_time_limit(5m)
+  (hands, width, height) =
+    each((Hands.taps(375, 667), 375, 667), (:taps(667, 375), 667, 375), (:keys, 1280, 800))
+  tab = if hands == :keys { open_tab("/") } else { phone(width, height) }
+  tab.resize(width, height)
+  choose_ticket(tab, hands, "9 settings")
+  play_by(tab, hands, nine_dial, nine_as_four)
+  choose_ticket(tab, hands, "Your dial")
+  play_by(tab, hands, dial_of_four, two_mix_ups)
+  expect tab.is_visible("Your worst mix-up was 3 and 4, on 4 slices.")
+  expect_nothing_cut_off(tab, width)
+
+  choose(tab, hands, "Join just 3 and 4")
+  expect thicknesses(tab) == dial_of_three and tab.is_focused(css("#heading"))
+  expect_in_view(tab, "#heading", 1, width, height)
+  tab.reload()
+  expect thicknesses(tab) == dial_of_three and tab.is_visible("2 of 4")
+
+  choose_ticket(tab, hands, "Receipt")
+  expect tab.is_visible("2.5 mm (shop 2–3)")
+  expect_nothing_cut_off(tab, width)
+  expect_receipt_set_apart(tab)
 }
 
 test "the longest runs and the split buttons fit the narrowest columns" {

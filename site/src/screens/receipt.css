@@ -1,6 +1,6 @@
 .closing {
   display: grid;
-  grid-template-columns: minmax(0, 1fr) 330px;
+  grid-template-columns: minmax(0, 1fr) 350px;
   align-items: start;
   gap: 20px 32px;
 }
@@ -16,7 +16,7 @@
 
 /* The mask tears the slip's bottom edge into teeth. */
 .slip {
-  padding: 24px 24px 32px;
+  padding: 24px 16px 32px;
   background: #fffefa;
   color: #2b2420;
   font: 0.92rem/1.6 ui-monospace, Menlo, Consolas, "Liberation Mono", monospace;
@@ -39,8 +39,10 @@
   border-top: 1px dashed #8c8178;
 }
 
-/* An amount that doesn't fit beside its item goes whole onto the next line. */
-.slip dl div { display: flex; flex-wrap: wrap; gap: 0 6px }
+/* A colon and a wide gap keep a setting's number from running into its thickness. An amount that
+   doesn't fit beside its item goes whole onto the next line. */
+.slip dl div { display: flex; flex-wrap: wrap; gap: 0 3ch }
+.slip dt::after { content: ":" }
 .slip dt, .slip dd { margin: 0; color: inherit; font: inherit }
 .slip dd { margin-left: auto; font-weight: 700 }
 
