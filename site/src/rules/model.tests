@@ -5,6 +5,7 @@ import random
 import ./dial { Dial }
 import ./groups { finest_split }
 import ./helpers { played_as, table_of }
+import ./mix_up { MixUp }
 import ./own_dial { OwnDial }
 import ./proposal { propose }
 import ./shift { Shift }
@@ -95,8 +96,13 @@ test "the groups and the proposed dial agree with trying every split" (seed: Int
   expect proposal.dial.thicknesses == spans.map(span => 16 + 24 * (span.0 + span.1) / (size - 1))
 }
 
-// `blocks` has every block that she has finished on a dial of her own, as the dial and her boxes.
-data Diary { proposal: List<Span>, current: List<Span>, blocks: List<(List<Span>, List<Span>)> }
+// `blocks` has every block that she has finished on a dial of her own, as the dial, her boxes and
+// its grid.
+data Diary {
+  proposal: List<Span>,
+  current: List<Span>,
+  blocks: List<(List<Span>, List<Span>, List<List<Int>>)>,
+}
 
 fn Diary.boxes_on(self, dial: [Span]) -> List<List<Span>> {
   @blocks.filter(block => block.0 == dial).map(block => block.1)
@@ -120,6 +126,25 @@ fn Diary.merged(self) -> List<Span>? {
   boxes.map(box => (@current[box.0].0, @current[box.1].1))
 }
 
+// The places of the two settings, and on how many slices she mixed them up.
+fn Diary.worst_mix_up(self) -> (Int, Int, Int)? {
+  (_, boxes, grid) = try @blocks.last_where(block => block.0 == @current)
+  if boxes.size == @current.size { return none }
+
+  var pairs = List<(Int, Int, Int)>()
+  for a in 0..grid.size {
+    for b in a + 1..grid.size { pairs.push((a, b, grid[a][b] + grid[b][a])) }
+  }
+
+  pairs.max_by(((a, b, slices)) => (slices, a + b, a - b))
+}
+
+fn Diary.joined(self, a: Int, b: Int) -> List<Span>? {
+  worst = try @worst_mix_up()
+  if (worst.0, worst.1) != (a, b) or b > a + 1 or @current.size < 3 { return none }
+  @current[..a].list() + [(@current[a].0, @current[b].1)] + @current[b + 1..]
+}
+
 fn Diary.split(self, place: Int) -> List<Span>? {
   (first, last) = try @current.get(place)
   if not @is_confirmed(@current) or @current.size > 7 or first == last { return none }
@@ -138,7 +163,7 @@ fn Diary.listed(self) -> List<List<Span>> {
 
 fn Diary.printed(self) -> List<Span> {
   var best = List<Span>()
-  for (dial, _) in @blocks {
+  for (dial, _, _) in @blocks {
     if @is_confirmed(dial) and dial.size >= best.size { best = dial }
   }
 
@@ -149,12 +174,18 @@ fn spans_in(own: OwnDial) -> List<Span> {
   own.runs.map(run => (Int(run.first) - 1, Int(run.last) - 1))
 }
 
+fn named_in(shift: Shift) -> (Int, Int, Int)? {
+  latest = try shift.outcome(:own)
+  worst = try latest.worst_mix_up()
+  (Int(worst.thinner) - 1, Int(worst.thicker) - 1, worst.slices(latest.table))
+}
+
 // Takes one step at random, in the shift and in the diary. Most blocks on her own dial are good.
 fn take_step(edit shift: Shift, edit diary: Diary, seed: Int) {
   var rng = random.new(seed)
   own = shift.current_dial() else panic("she has played the nine")
   var asked_for: List<Span>? = none
-  match rng.below(12) {
+  match rng.below(14) {
     0 => {
       rows = calls(9, 6, rng.between(0, 3), rng.below(2))
       expect shift.record(:nine, played_as(Dial.house(9), rows))
@@ -175,11 +206,19 @@ fn take_step(edit shift: Shift, edit diary: Diary, seed: Int) {
       asked_for = diary.listed()[place]
       expect shift.refit(:pick(shift.listed_dials()[place]))
     }
+    7 | 8 => {
+      // She mostly asks for her worst mix-up, but a stale button could ask for any pair.
+      var a = rng.below(8), b = a + 1 + rng.below(8 - a)
+      if rng.below(4) > 0 and diary.worst_mix_up() is some(worst) { (a, b) = (worst.0, worst.1) }
+      asked_for = diary.joined(a, b)
+      pair = MixUp { thinner: a + 1, thicker: b + 1 }
+      expect shift.refit(:join(own, pair)) == (asked_for is not none)
+    }
     else => {
       rows = calls(diary.current.size, if rng.below(3) == 0 { 7 } else { 1 }, 1, seed)
       dial = Dial(diary.current.map(span => 16 + 3 * (span.0 + span.1)))
       expect shift.record(:own, played_as(dial, rows))
-      diary.blocks.push((diary.current, best_spans(grid_of(rows))))
+      diary.blocks.push((diary.current, best_spans(grid_of(rows)), grid_of(rows)))
     }
   }
 
@@ -207,6 +246,7 @@ test "her dials agree with a diary of every block, through any changes and reloa
       expect shift.fitting.is_confirmed(own) == diary.is_confirmed(spans_in(own))
     }
 
+    expect named_in(shift) == diary.worst_mix_up()
     expect shift.printed_dial().map(spans_in) == diary.printed()
     counted = rounds_played(shift).first_where(row => row.round == :own)
     expect counted?.kept_apart == diary.last_two(diary.printed()).last()
