@@ -59,6 +59,7 @@ pub fn Fitting.origin(self, own: OwnDial) -> Origin {
 
 pub fn Fitting.move_to(edit self, own: OwnDial, origin: Origin) {
   claim @chosen == own and @origin(own) == origin
+  claim @origins.get(own) != some(Origin.joined)
 
   @chosen = own
   if origin == :joined {

@@ -1,6 +1,7 @@
 // Reads a table of confusions: which two settings did she most often take for each other?
 import ./confusions { Confusions }
 import ./dial { Setting }
+import ./groups { finest_split, perfect_calls_keep_all_apart }
 
 // The two needn't be neighbors.
 pub data MixUp { thinner: Setting, thicker: Setting } where thinner < thicker
@@ -11,7 +12,13 @@ pub fn MixUp.are_neighbors(self) -> Bool { @thicker - @thinner == 1 }
 
 // How many slices of either setting were called by the other's number.
 pub fn MixUp.slices(self, table: Confusions) -> Int {
+  claim result == both_ways(table, @thinner, @thicker)
+
   table.cell(@thinner, @thicker) + table.cell(@thicker, @thinner)
+}
+
+spec fn both_ways(table: Confusions, a: Setting, b: Setting) -> Int {
+  table.cell(a, b) + table.cell(b, a)
 }
 
 // A tie goes to the pair whose numbers add up to more, and then to the one that's closer together.
@@ -19,14 +26,60 @@ fn MixUp.rank(self, table: Confusions) -> (Int, Int, Int) {
   (@slices(table), Int(@thinner) + @thicker, @thinner)
 }
 
+// Settings a and b were mixed up less than the pair was, or as often and they don't win the tie.
+spec fn MixUp.is_as_bad_as(self, a: Setting, b: Setting, table: Confusions) -> Bool {
+  (ours, theirs) = (both_ways(table, @thinner, @thicker), both_ways(table, a, b))
+  if ours != theirs { return ours > theirs }
+  if @thinner + @thicker != a + b { return @thinner + @thicker > a + b }
+  @thicker - @thinner <= b - a
+}
+
 pub fn worst_in(table: Confusions) -> MixUp {
+  claim result.thicker <= table.size
+  claim every b in 1..=table.size {
+    every a in 1..b { result.is_as_bad_as(a, b, table) }
+  }
+
   var worst = MixUp { thinner: 1, thicker: 2 }
   for thicker in 3..=table.size {
+    invariant every b in 1..thicker {
+      every a in 1..b { worst.is_as_bad_as(a, b, table) }
+    }
+
     for thinner in 1..thicker {
+      invariant every b in 1..thicker {
+        every a in 1..b { worst.is_as_bad_as(a, b, table) }
+      }
+
+      invariant every a in 1..thinner { worst.is_as_bad_as(a, thicker, table) }
+
       pair = MixUp { thinner, thicker }
       if pair.rank(table) > worst.rank(table) { worst = pair }
     }
   }
 
   worst
+}
+
+// She's never told of a mix-up that she didn't make.
+pub proof fn worst_was_made(table: Confusions) {
+  require finest_split(table).size != table.size
+
+  claim worst_in(table).slices(table) >= 1
+
+  // She made some mistake, and the worst pair has as many slices as that one's.
+  if every answer in table.answers { answer.called == answer.cut } {
+    perfect_calls_keep_all_apart(table)
+  }
+
+  prove every answer in table.answers {
+    answer.called == answer.cut or worst_in(table).slices(table) >= 1
+  } by {
+    prove table.cell(answer.cut, answer.called) >= 1
+    if answer.cut < answer.called {
+      prove worst_in(table).is_as_bad_as(answer.cut, answer.called, table)
+    } else if answer.called < answer.cut {
+      prove worst_in(table).is_as_bad_as(answer.called, answer.cut, table)
+    }
+  }
 }

@@ -73,6 +73,17 @@ pub fn OwnDial.merged(self, table: Confusions) -> OwnDial? {
 pub fn OwnDial.joined(self, pair: MixUp) -> OwnDial? {
   require pair.thicker <= @size()
 
+  claim (result is not none) == (pair.thicker == pair.thinner + 1 and @size() >= 3)
+
+  // It costs her just one setting, and the others keep their runs.
+  claim if result is some(joined) {
+    joined.size() == @size() - 1
+      and joined.runs[..pair.thinner - 1] == @runs[..pair.thinner - 1]
+      and joined.runs[pair.thinner..] == @runs[pair.thicker..]
+      and joined.runs[pair.thinner - 1].first == @runs[pair.thinner - 1].first
+      and joined.runs[pair.thinner - 1].last == @runs[pair.thicker - 1].last
+  }
+
   if not pair.are_neighbors() or @size() == 2 { return none }
 
   var runs = @runs

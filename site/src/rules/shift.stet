@@ -65,6 +65,9 @@ pub fn Outcome.keeps_all_apart(self) -> Bool { @kept_apart() == @dial.size() }
 
 // A slip or two isn't worth naming if she still kept all apart.
 pub fn Outcome.worst_mix_up(self) -> MixUp? {
+  claim (result is none) == (@kept_apart() == @dial.size())
+  claim if result is some(worst) { worst == worst_in(@table) }
+
   if @keeps_all_apart() { none } else { worst_in(@table) }
 }
 
@@ -359,7 +362,8 @@ fn Shift.answer_to(self, request: Refit) -> (OwnDial, Origin)? {
       has_one_box = @outcome(:own)?.kept_apart() == 1
       (try @fitting.merge_offer(own), if has_one_box { Origin.halved } else { Origin.merged })
     }
-    :join(own, pair) if own == @current_dial() => (try @fitting.join_offer(own, pair), Origin.joined)
+    :join(own, pair) if own == @current_dial() =>
+      (try @fitting.join_offer(own, pair), Origin.joined)
     :split(own, setting) if own == @current_dial() =>
       (try @fitting.split_offer(own, setting), Origin.split(own.runs[setting - 1]))
     :pick(own) if @outcomes.has(:nine) and @listed_dials().has(own) => (own, @fitting.origin(own))

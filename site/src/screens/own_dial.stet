@@ -25,8 +25,7 @@ fn origin_of(own: OwnDial, shift: Shift) -> Text {
       "You merged what you mixed up on a larger dial. Each box in that table is now one setting."
     :halved =>
       "Your settings all ran together, so start again with just a thin half and a thick half."
-    :joined =>
-      "You joined your worst mix-up on a larger dial. Those two settings are now one. Is that enough?"
+    :joined => "You joined your worst mix-up on a larger dial. Those two settings are now one. Is that enough?"
     :split(run) => "You split the setting that stood for the shop's {run.label()} in two. Can you hold them apart?"
   }
 }
@@ -95,7 +94,9 @@ pub view JoinButton(outcome: Outcome) {
   worst = outcome.worst_mix_up() else return
 
   if progress.shift.fitting.join_offer(own, worst) is not none {
-    <button class="refit" on.click={counter.refit(:join(own, worst))}>"Join just {worst.label()}"</button>
+    <button class="refit" on.click={counter.refit(:join(own, worst))}>
+      "Join just {worst.label()}"
+    </button>
   }
 }
 

@@ -5,7 +5,9 @@ import ../rules/groups { Group, finest_split }
 import ../rules/shift { Outcome, Round }
 import ./cues { CuePicker, DidItHelp }
 import ./matrix { Matrix }
-import ./own_dial { AgainstFullDial, Confirmation, JoinButton, MergeButton, SplitButtons, WorstMixUp }
+import ./own_dial {
+  AgainstFullDial, Confirmation, JoinButton, MergeButton, SplitButtons, WorstMixUp,
+}
 
 pub view Report(round: Round, outcome: Outcome) {
   live table = outcome.table
@@ -45,7 +47,9 @@ pub view Report(round: Round, outcome: Outcome) {
     <div class="stage sheet"><Matrix table={@table} groups={@groups}/></div>
     <div class="actions">
       if counter.stage.next() is some(next) {
-        <button class.primary={not @should_stay} on.click={counter.lead_to(next)}>"Next: {next.label}"</button>
+        <button class.primary={not @should_stay} on.click={counter.lead_to(next)}>
+          "Next: {next.label}"
+        </button>
       }
       <button class.primary={@should_stay} on.click={counter.study_again()}>"Try again"</button>
       if round == :own {
