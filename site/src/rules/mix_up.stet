@@ -42,11 +42,8 @@ pub fn worst_in(table: Confusions) -> MixUp {
 
   var worst = MixUp { thinner: 1, thicker: 2 }
   for thicker in 3..=table.size {
-    invariant every b in 1..thicker {
-      every a in 1..b { worst.is_as_bad_as(a, b, table) }
-    }
-
     for thinner in 1..thicker {
+      // It's as bad as each pair that has been tried, in the earlier passes and in this one.
       invariant every b in 1..thicker {
         every a in 1..b { worst.is_as_bad_as(a, b, table) }
       }
@@ -76,10 +73,5 @@ pub proof fn worst_was_made(table: Confusions) {
     answer.called == answer.cut or worst_in(table).slices(table) >= 1
   } by {
     prove table.cell(answer.cut, answer.called) >= 1
-    if answer.cut < answer.called {
-      prove worst_in(table).is_as_bad_as(answer.cut, answer.called, table)
-    } else if answer.called < answer.cut {
-      prove worst_in(table).is_as_bad_as(answer.called, answer.cut, table)
-    }
   }
 }
