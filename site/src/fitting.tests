@@ -339,4 +339,11 @@ test "every dial that there can be is listed, and she can still pick one and pla
   play_block(tab, [37, 64], all_ones)
   expect listed(tab).last() == "1–8, 9 | 2 of 2, then 1 of 2 | Not yet confirmed | Current"
   expect printed(tab)[1] == "Your setting 1: 1.9 mm (shop 1–2)" and printed(tab).size == 9
+
+  tab.click("Your dial")
+  tab.click("Use 1, 2, 3, 4, 5, 6, 7, 8–9")
+  play_block(tab, eight_dial, ["2222"].list() + all_right[1..])
+  tab.click("Join just 1 and 2")
+  expect listed(tab).size == 254
+  expect listed(tab).has("1–2, 3, 4, 5, 6, 7, 8–9 | 7 of 7, then 7 of 7 | Confirmed | Current")
 }
