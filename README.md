@@ -23,7 +23,7 @@ It's written in Stet, whose pages are experimental. It has been tried only in Ch
 3. **The receipt counts each round's latest block,** and not its best, so a worse try lowers the headline. For your own dial, that's the latest block on the dial that the receipt prints, if there is one.
 4. **A lesson's lineup is in order,** and the words with it announce that it runs from thin to thick. When position is the cue, the slices lie in their three places, and the words say that each set of three does.
 5. **A phone held sideways matters.** At 844 by 390 and 667 by 375, the paper, the prompt and every key are in view together, all through a block and the warm-up. Slices are smaller there, but in any one window a thickness is the same size in a lesson and in its block.
-6. **A shift that an earlier page saved still opens,** and its tables are scored by today's rule. If that changes your own dial, your score on the old one is dropped, and otherwise it counts as your first block on that dial. A cue that was saved without its plain figure is judged against the nine in that save, and keeps that from then on. An earlier page leaves out what it doesn't know whenever it saves, so that also goes for a tab that still has it open. Such a save loses your dials and their blocks.
+6. **A shift that an earlier page saved still opens,** and its tables are scored by today's rule. If that changes your own dial, your score on the old one is dropped, and otherwise it counts as your first block on that dial. A cue that was saved without its plain figure is judged against the nine in that save, and keeps that from then on. An earlier page leaves out what it doesn't know whenever it saves, so that also goes for a tab that still has it open. If that page is from before you could fit a dial, its save loses your dials and their blocks.
 7. **If a saved shift can't be read, you're told so,** and that this is a new one. Its text is kept.
 
 The owner accepts the limits for saves edited by hand, two tabs and a crash, which are under "Not checked" below, and the choices for lineups, short windows and a tab that runs an older page. So too for a picked dial's lesson, the "Your dial" ticket, another tab's change during a block, and keeping only two blocks a dial. The tickets may scroll sideways at 540 wide.
@@ -63,10 +63,11 @@ The proofs are about the code in site/src/rules, and cover the calls that return
 | Position and length never hint at thickness, unless announced | Each block makes two new random draws, of which one alone sets its order, and the other alone its chance looks. A lesson's single slice makes a draw of its own. Change a slice's dial and setting, in a block or a lesson, and its look stays the same, apart from the one feature that's the cue. A block has its round's cue. That feature has three levels, which go round in turn, so two neighbors never share one. | That the cue that's announced is the one in use, and that a lesson passes on its own cue. That the other features vary, and that the page starts a new block each time. That the drawing adds no hint of its own, and that a lineup announces its order. |
 | Your score is the most groups that you kept apart | A group is kept apart exactly when the cells in its box add up to at least three quarters of its rows, and to at least half of each row. Every group that's counted passes that test, and no split into more groups would. No setting is in a group when most of its slices were called outside it, and two settings that you mostly gave the same number are in the same group. A perfect block keeps every setting apart, and pressing one key throughout scores 1. The number named exactly is the sum of the diagonal. | That blind guessing on the nine seldom scores more than 1, and that the receipt picks the right figures. |
 | A score goes with the dial that it was earned on | A block is recorded exactly when it's finished and has its round's dial and cue. It becomes that round's latest, and keeps every other round's. Starting from a new shift, no change leaves a score beside another dial. No two of your own dials have the same thicknesses. | Saving and reloading, opening earlier versions' saves, the warnings when a save fails or can't be read, and two tabs that play at once. |
-| Only a block on a dial changes that dial's scores | A block on your current dial becomes its latest, and the one before is kept. No other block changes a dial's scores, and nor does a merge, a split, a pick or the warm-up. Reading a save keeps them all. An earlier page's block becomes your first on the proposal if it was played on that, and is otherwise dropped. A new shift has none. | That they're written to the save, and that a stopped block isn't scored. |
-| A dial is confirmed by its last two blocks | It's confirmed exactly when it has two blocks, and both scored its full size. Then both were played on that dial's thicknesses, and in both you named every setting exactly at least three times in four. | That the results, the list and the receipt say so. |
-| Your dial is two to eight runs that cover the nine | That holds for every dial, however it's made, and each setting is midway between its run's ends. A merge or a split is made exactly when the rules above offer it, and gives the dial that they describe. That dial becomes current, as does one that you pick from your list. Nothing else changes your dial, except that a new proposal becomes current. | Which buttons show and what they ask for, that the lesson opens, and what it says about how the dial came about. |
-| Your list, and the receipt's dial | The list has each dial that you've played, the current one and the latest proposal, once each and largest first, and no other. The dial that's chosen for the receipt is the largest that's confirmed, the one played last in a tie, or else the current one. | What the list's rows and the receipt show, and that the chart, the rounds and the headline count that dial's block. The rules are also compared with a diary of every block, through random merges, splits, picks and reloads. |
+| Only a block on a dial changes that dial's scores | A block on your current dial becomes its latest, and the one before is kept. No other block changes a dial's scores, and nor does a merge, a join, a split, a pick or the warm-up. Reading a save keeps them all. An earlier page's block becomes your first on the proposal if it was played on that, and is otherwise dropped. A new shift has none. | That they're written to the save, and that a stopped block isn't scored. |
+| A dial is confirmed by its last two blocks | It's confirmed exactly when it has two blocks, and both scored its full size. Then both were played on that dial's thicknesses, and in both you named every setting exactly at least three times in four. | That the results, the list and the receipt say so, and which button is red. |
+| Your worst mix-up is your table's | A block has one exactly when it didn't keep all apart. Its count is the sum of that pair's two cells, and is at least 1. No other pair has more, neighbors or not, and a tie goes to the thicker pair. | That the results name that pair and that count, and only on your own dial. |
+| Your dial is two to eight runs that cover the nine | That holds for every dial, however it's made, and each setting is midway between its run's ends. A merge, a join or a split that you ask for is made exactly when the rules above offer it, and gives the dial that they describe. That dial becomes current, as does one that you pick from your list. Nothing else changes your dial, except that a new proposal becomes current. | Which buttons show and what they ask for, that the lesson opens, and what it says about how the dial came about. |
+| Your list, and the receipt's dial | The list has each dial that you've played, the current one and the latest proposal, once each and largest first, and no other. The dial that's chosen for the receipt is the largest that's confirmed, the one played last in a tie, or else the current one. | What the list's rows and the receipt show, and that the chart, the rounds and the headline count that dial's block. The rules are also compared with a diary of every block, through random merges, joins, splits, picks and reloads. |
 | A cue's verdict follows the scores | "Helped" or "hurt" needs a gap of at least 4 slices in that direction, and a gap of 9 always gets one. You're only told that there was no room to gain if you'd already named at least 33 of the 36. | The exact threshold, which is compared with the textbook formula for every pair of scores. That the page judges by that cue's two figures. |
 | A cue keeps its two figures | They're the number that you named with the cue, and the number in your latest block on the nine as the cue's block is recorded. No other block changes them, and nor does the warm-up. Reading a save keeps them, and a cue that was saved without them gets the nine in that save. | That they're written to the save, that the results and the receipt show them, and the remark about a newer figure. |
 
@@ -84,6 +85,7 @@ It's also proved, on Stet's experimental model of a page, that the function that
 - **A dial's score** in your list is how many settings you kept apart, with the earlier of the two first. Dials of one size are in the order of their runs.
 - **The thicker of two pairs** is the one whose numbers add up to more. If that's a tie too, as with 1 and 4 against 2 and 3, it's the pair that's closer together.
 - **A dial that you pick** opens on its lesson too, which tells how you last came by it, by a proposal, a merge, a join or a split. A split is offered on a confirmed dial's lesson as well as its results.
+- **The page from just before joining** can still read a shift that has a join, and keeps its dials and blocks. It calls the join a merge, and so does this page once that one has saved.
 - **The "Your dial" ticket** is ticked while the current dial has a block.
 - **A cue** is tried on the same nine settings, and counts as helping if it raises your exact calls by two standard errors. It's usually played later, so practice is mixed in with it, and the page says so when the cue helped.
 - **Looks are left to chance,** and aren't balanced across settings. If each setting got each length exactly once, the lengths that you'd seen would hint at what's left.
@@ -97,7 +99,7 @@ It's also proved, on Stet's experimental model of a page, that the function that
 
 | In site/src | What it has |
 |-|-|
-| rules/ | Dials, blocks and their steps, samples, tables, groups, the proposal, your own dials and their fitting, and the verdict, with their claims. There are no vars or views here |
+| rules/ | Dials, blocks and their steps, samples, tables, groups, the worst mix-up, the proposal, your own dials and their fitting, and the verdict, with their claims. There are no vars or views here |
 | counter, run, warm_up, progress, commands | The state: where you are, the block in play and its pace, the warm-up, what's saved, and the keys |
 | screens/ | A view for each screen, with its page tests |
 | drawings/ | The bacon, the paper, the slicer and the charts, in SVG |
