@@ -46,6 +46,11 @@
 .slip dt, .slip dd { margin: 0; color: inherit; font: inherit }
 .slip dd { margin-left: auto; font-weight: 700 }
 
+/* Beside the slip, a chart of all eight rounds needs the gutter's room for its labels. */
+@media (max-width: 900px) {
+  .closing { column-gap: 12px }
+}
+
 @media (max-width: 820px) {
   .closing { grid-template-columns: minmax(0, 1fr) }
   .overview { padding: 16px 12px; font-size: 0.9rem }
