@@ -52,26 +52,62 @@ And this is how it's fitted:
 
 ## The rules, and how each is checked
 
-The proofs are about the code in site/src/rules, and cover the calls that return. No proof says what's drawn, how long it stays, or which key makes which call. So page tests play whole blocks by measuring the slices in the SVG, and read back the tables, charts and receipt.
+The proofs cover the code in site/src/rules. They say that its answers are right, but not that it always gives one. For every rule below, two things are **only tested**:
 
-| Rule | Proved | Only tested |
-|-|-|-|
-| Every setting appears equally often in a block | A block has each setting four times, and nothing else. A block can't be scored until it's finished, and then every row of its table adds up to four. | That the shuffle favors no setting at any turn. |
-| Each answer adds to exactly one cell | A call adds one to the cell for the slice that's on the paper and the number that was called, and changes no other. It counts exactly when a slice is waiting and that number is on the dial, and otherwise nothing changes. | That the page draws that slice, and that a double click or a held key makes no extra call. |
-| The paper is bare between two slices | No step of a block goes from one slice straight to another. A slice stays while it's marked, and is then cleared, unless it's the last. | That the page waits 400 ms at the bare paper, and that no words and no table give a waiting slice away. |
-| The proposed dial merges only neighbors | It comes from your latest block on the nine with no cue. Its groups are unbroken runs that cover the old dial in order. It's always smaller, it runs from thin to thick, and each new thickness is midway between its group's ends. If you kept from 2 to 8 groups apart, it has that many settings, and each is a group that you kept apart. At a score of 1 it has two, and at 9 it has eight. | Which groups are chosen in a tie, or at a score of 1 or 9. That's compared with a model that tries every split. |
-| Position and length never hint at thickness, unless announced | Each block makes two new random draws, of which one alone sets its order, and the other alone its chance looks. A lesson's single slice makes a draw of its own. Change a slice's dial and setting, in a block or a lesson, and its look stays the same, apart from the one feature that's the cue. A block has its round's cue. That feature has three levels, which go round in turn, so two neighbors never share one. | That the cue that's announced is the one in use, and that a lesson passes on its own cue. That the other features vary, and that the page starts a new block each time. That the drawing adds no hint of its own, and that a lineup announces its order. |
-| Your score is the most groups that you kept apart | A group is kept apart exactly when the cells in its box add up to at least three quarters of its rows, and to at least half of each row. Every group that's counted passes that test, and no split into more groups would. No setting is in a group when most of its slices were called outside it, and two settings that you mostly gave the same number are in the same group. A perfect block keeps every setting apart, and pressing one key throughout scores 1. The number named exactly is the sum of the diagonal. | That blind guessing on the nine seldom scores more than 1, and that the receipt picks the right figures. |
-| A score goes with the dial that it was earned on | A block is recorded exactly when it's finished and has its round's dial and cue. It becomes that round's latest, and keeps every other round's. Starting from a new shift, no change leaves a score beside another dial. No two of your own dials have the same thicknesses. | Saving and reloading, opening earlier versions' saves, the warnings when a save fails or can't be read, and two tabs that play at once. |
-| Only a block on a dial changes that dial's scores | A block on your current dial becomes its latest, and the one before is kept. No other block changes a dial's scores, and nor does a merge, a join, a split, a pick or the warm-up. Reading a save keeps them all. An earlier page's block becomes your first on the proposal if it was played on that, and is otherwise dropped. A new shift has none. | That they're written to the save, and that a stopped block isn't scored. |
-| A dial is confirmed by its last two blocks | It's confirmed exactly when it has two blocks, and both scored its full size. Then both were played on that dial's thicknesses, and in both you named every setting exactly at least three times in four. | That the results, the list and the receipt say so, and which button is red. |
-| Your worst mix-up is your table's | A block has one exactly when it didn't keep all apart. Its count is the sum of that pair's two cells, and is at least 1. No other pair has more, neighbors or not, and a tie goes to the thicker pair. | That the results name that pair and that count, and only on your own dial. |
-| Your dial is two to eight runs that cover the nine | That holds for every dial, however it's made, and each setting is midway between its run's ends. A merge, a join or a split that you ask for is made exactly when the rules above offer it, and gives the dial that they describe. That dial becomes current, as does one that you pick from your list. Nothing else changes your dial, except that a new proposal becomes current. | Which buttons show and what they ask for, that the lesson opens, and what it says about how the dial came about. |
-| Your list, and the receipt's dial | The list has each dial that you've played, the current one and the latest proposal, once each and largest first, and no other. The dial that's chosen for the receipt is the largest that's confirmed, the one played last in a tie, or else the current one. | What the list's rows and the receipt show, and that the chart, the rounds and the headline count that dial's block. The rules are also compared with a diary of every block, through random merges, joins, splits, picks and reloads. |
-| A cue's verdict follows the scores | "Helped" or "hurt" needs a gap of at least 4 slices in that direction, and a gap of 9 always gets one. You're only told that there was no room to gain if you'd already named at least 33 of the 36. | The exact threshold, which is compared with the textbook formula for every pair of scores. That the page judges by that cue's two figures. |
-| A cue keeps its two figures | They're the number that you named with the cue, and the number in your latest block on the nine as the cue's block is recorded. No other block changes them, and nor does the warm-up. Reading a save keeps them, and a cue that was saved without them gets the nine in that save. | That they're written to the save, that the results and the receipt show them, and the remark about a newer figure. |
+- **The screen.** That's what is drawn and said, how long it stays, and what each key and button asks for. The tests play whole blocks by measuring the slices in the SVG, and read back the tables, charts and receipt.
+- **The save.** That's writing your shift and reading it back, opening an earlier version's save, the warnings, and two tabs that play at once. Where a rule says what opening a save keeps, the proof starts once its text has been read.
 
-It's also proved, on Stet's experimental model of a page, that the function that erases a shift is called only after a yes in a dialog. The compiler checks that only that function, the two that record a result and the one that changes your dial can save, that the page's code never uses the network, and that only rules/play can deal a block.
+### A block
+
+- **Every setting appears equally often.**
+  - Proved: A block has each setting four times, and nothing else. Only a finished block is scored, so every row of its table adds up to four.
+  - Only tested: The shuffle favors no setting at any turn.
+- **Each answer adds to exactly one cell.**
+  - Proved: A call counts exactly when a slice is waiting and the number is on the dial. It adds one to the cell for that slice and that number, and changes no other.
+  - Only tested: A double click or a held key makes no extra call.
+- **The paper is bare between two slices.**
+  - Proved: A block never goes straight from one slice to another.
+  - Only tested: The paper stays bare for 400 ms, and no words or table give a waiting slice away.
+- **Position and length never hint at thickness, unless announced.**
+  - Proved: In a block, or for a lesson's single slice, nothing about a slice's look depends on its setting, apart from the round's cue. The looks come from a new random draw, and a block's order from another. The cue is never the same for two neighbors.
+  - Only tested: The announced cue is the one in use, the other features vary, and the drawing adds no hint. Each try is a new block, and a lineup announces its order. In the warm-up, the thicker slice is as likely to be on either side.
+
+### Your results
+
+- **Your score is the most groups that you kept apart.**
+  - Proved: Each group that's counted is kept apart by the owner's rule 1 above, and there's no way to get more such groups. Two settings that you mostly gave the same number are in one group. A perfect block keeps all apart, and pressing one key throughout scores 1. The number "named exactly" is the sum of the table's diagonal.
+  - Only tested: Which groups are chosen in a tie, which also decides the proposal and a merge. Blind guessing on the nine seldom scores more than 1.
+- **A score goes with the dial that it was earned on.**
+  - Proved: A block is recorded exactly when it's finished and has its round's dial and cue. It becomes that round's latest, and other rounds lose nothing. Starting from a new shift, no score ends up beside another dial.
+- **A cue's verdict follows the scores.**
+  - Proved: "Helped" or "hurt" needs a gap of at least 4 slices in that direction, and a gap of 9 always gets one. You're told that there was no room to gain only if you'd already named at least 33 of the 36.
+  - Only tested: Which gaps from 4 to 8 are enough. That's compared with the textbook formula for every pair of scores.
+- **A cue keeps its two figures.**
+  - Proved: They're the number that you named with the cue, and the number in what was then your latest block on the nine. Only replaying that cue, or a new shift, changes them. Opening a save keeps them, and a cue that was saved without them is judged against the nine in that save.
+
+### Your dials
+
+- **The proposed dial merges only neighbors.**
+  - Proved: It comes from your latest block on the nine with no cue. If you kept from 2 to 8 groups apart, its settings are those groups. At a score of 1 it has two settings, and at 9 it has eight.
+  - Only tested: Which neighbors are merged at a score of 1 or 9.
+- **Your dial is two to eight unbroken runs that cover the nine once, in order.**
+  - Proved: That holds for every dial, however it's made. Each setting is cut midway between the ends of its run.
+- **Nothing is merged, joined or split unless you ask.**
+  - Proved: A merge, a join or a split is made exactly when it's asked for and "Your own dial" above allows it. It gives the dial that's described there, which becomes current. Otherwise your dial changes only by a pick from your list, a new proposal or a new shift.
+  - Only tested: The page asks for one only when you press its button.
+- **Only a block on a dial changes that dial's scores.**
+  - Proved: A block on your current dial becomes its latest, and the one before is kept. No other block changes them, and nor does a merge, a join, a split, a pick, the warm-up or opening a save. A new shift has none. A save from before you could fit a dial has at most one such block, which is kept only if it was played on today's proposal.
+- **A dial is confirmed by its last two blocks.**
+  - Proved: It's confirmed exactly when your last two blocks on that very dial each kept all apart. So in both, you named every setting exactly at least three times in four.
+- **Your worst mix-up is your table's.**
+  - Proved: A block has one exactly when it didn't keep all apart. Its count is the sum of that pair's two cells, and is at least 1. No other pair has more, neighbors or not, and a tie goes to the thicker pair.
+- **Your list and your receipt have the right dials.**
+  - Proved: The list has each dial that you've played, the current one and the latest proposal, once each and largest first, and no other. The receipt's dial is the largest that's confirmed, and in a tie the one played last. If none is confirmed, it's the current one.
+  - Only tested: The receipt's headline, and which blocks its chart and figures count.
+
+### The page
+
+It's also proved, on Stet's experimental model of a page, that the function that erases a shift runs only after a yes in a dialog. The compiler checks that the page's code never uses the network, and that only rules/play can deal a block. It also checks that just four functions can save: those that record a block, record the warm-up, change your dial and erase the shift.
 
 **Checked at run time.** A saved shift is checked as it's read: its dials must rise, and its tables must be whole, with equal rows. Your own dials must cover the nine, and have only their own blocks. If it fails, you get a new shift, and a message says so until you finish the warm-up or a block. At the next save, the old text is kept under the key `shift.unread`.
 
