@@ -8,7 +8,7 @@
 
 All of it was on the release build in Chromium, with real key, mouse and touch events. Most runs had the page's pauses shortened. Other browsers, a real phone, a crash and two saves in the same instant weren't tried.
 
-- A whole shift, and three random ones with 240 blocks in all, mixed with merges, joins, splits, picks and reloads. The tables, scores, worst mix-ups, offers, red button, list and receipt's dial all agreed with a model written separately.
+- A whole shift, and three random ones with 243 blocks in all, mixed with merges, joins, splits, picks and reloads. The tables, scores, worst mix-ups, offers, red button, list and receipt's dial all agreed with a model written separately.
 - 1,548 slices measured from the drawing. Only the announced cue went with thickness.
 - Double clicks and taps on merge, join, split and "Use", taps before a slice lands, held keys, keys with Ctrl or Alt, and keys while "Stop this block?" is open.
 - A join or a new shift in another tab during a block, full and blocked storage, seven damaged saves, and saves made by three earlier versions of the page.
