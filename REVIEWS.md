@@ -26,3 +26,26 @@ None of these breaks a written rule. The first three are on the dial 1, 2–3, 4
 6. **The tickets scroll sideways at 568 by 320 and at 320 by 568** once all are ticked. Only 540 wide has been accepted.
 
 README.md's decision 6 says that a tab with an older page can lose her dials. That didn't happen with three earlier versions, built with today's toolchain. Once today's page had saved, the older tab warned that it couldn't save, and only its own new block was lost.
+
+## 2027-01-09, a second review, of 0173bab
+
+**No bug found.**
+
+### What was tried
+
+This looked where the review above didn't. It used the release build in Chromium, mostly with the page's pauses shortened. Other browsers, a real phone and a real screen reader still weren't tried.
+
+- The ticket's cases 1 to 6, for their scores, mix-ups, red buttons and joined dials. Also the receipt's sorting and its copied text.
+- Whether a double click on "Try again", "Last results", "Next" or "New shift" can split, join or erase, at seven sizes. "Split" can come up under "Try again", but a second click up to 450 ms later did nothing. Also a held Enter on "New shift", a held Escape, and a late tap on a key as the results come up.
+- Coming back by the Back button, or to a frozen tab, after another tab has played. Also clearing the site's data while it's open, a second unreadable save, and an unreadable save with storage full. Each unreadable text was kept.
+- A browser's restart, a tab's crash, a killed browser, and two saves at once. The only losses were those that you've accepted: saves 1 ms apart lost a block, and 3 ms apart didn't. A kill 1 second after a block lost it, and 10 seconds after didn't.
+- 2,845 blocks on the dial of three. Each had every setting four times, no turn favored a setting, and no look went with a slice's thickness or the next one's. At the real pace, the paper was bare for 400 ms between slices.
+- Turning a phone during a block, sideways phones down to 304 high, short laptop windows, dark mode, forced colors, the print styles, Caps Lock, the number pad, other keyboard layouts, and what a screen reader is given for a waiting slice.
+
+### For the owner to decide
+
+None of these breaks a written rule.
+
+1. **"That block wasn't scored" stays up beside blocks that were.** Join in one tab while another is in a block on her dial, and finish that block. The message is right so far. Then play two perfect blocks in that tab without closing it. The results say "This dial is confirmed", and the message still says that the block wasn't scored. Should it go when she starts the next block?
+2. **A window just over 500 high can hide the keys.** At 800 by 520, they're wholly below the window in the warm-up and in a block, until she scrolls. At 911 by 512, over half of each key is. Should the layout for short windows reach further?
+3. **Typing depends on her keyboard's layout.** On a Russian one, the A key does nothing in the warm-up, and nor does a digit key on a Persian one in a block. On a French one the digits need Shift. Clicking still works.
