@@ -22,6 +22,8 @@ fn after_block(rows: [Str]) -> BrowserTab {
 
 fn mix_up(tab: BrowserTab) -> Text { tab.texts(css(".mix-up")).join(" ") }
 
+fn boxes(tab: BrowserTab) -> List<Text> { tab.texts(css(".groups strong")) }
+
 fn offers(tab: BrowserTab) -> List<Text> { tab.texts(css(".refit")) }
 
 fn says_she_joined(tab: BrowserTab) -> Bool {
@@ -40,6 +42,45 @@ test "the results name the worst mix-up of her latest block" {
   play_again(tab, dial_of_four, ["1111", "1322", "3333", "4444"])
   expect tab.is_visible("You kept 3 of 4 apart")
   expect mix_up(tab) == "Your worst mix-up was 2 and 3, on 1 slice."
+}
+
+test "in a tie, she's offered the two neighbors that her table boxes together" {
+  (rows, named, button, runs, dial) = each(
+    (
+      ["2211", "2222", "4333", "3444"],
+      "Your worst mix-up was 1 and 2, on 2 slices.",
+      "Join just 1 and 2",
+      "1–3, 4–5, 6–9",
+      [22, 37, 55],
+    ),
+    (
+      ["1111", "3422", "3333", "4444"],
+      "Your worst mix-up was 2 and 3, on 1 slice.",
+      "Join just 2 and 3",
+      "1, 2–5, 6–9",
+      [16, 31, 55],
+    ),
+  )
+  tab = after_block(rows)
+  expect tab.is_visible("You kept 3 of 4 apart") and mix_up(tab) == named
+  tab.click(button)
+  expect thicknesses(tab) == dial
+  expect listed(tab).last() == "{runs} | Not played | Not yet confirmed | Current"
+}
+
+test "a box doesn't outweigh more slices, or settle a tie in which all or none are boxed" {
+  set_time_limit(2m)
+  tab = after_block(["2211", "2222", "3333", "3344"])
+  expect boxes(tab) == ["1–2", "3–4"]
+  expect mix_up(tab) == "Your worst mix-up was 3 and 4, on 2 slices."
+
+  play_again(tab, dial_of_four, ["2311", "2222", "4333", "3444"])
+  expect boxes(tab) == ["1–2", "3", "4"]
+  expect mix_up(tab) == "Your worst mix-up was 3 and 4, on 2 slices."
+
+  play_again(tab, dial_of_four, ["2111", "2222", "3333", "1244"])
+  expect boxes(tab) == ["1", "2", "3–4"] and offers(tab) == [merge]
+  expect mix_up(tab).starts_with("Your worst mix-up was 2 and 4, on 1 slice.")
 }
 
 test "none is named or offered if she kept all apart, or on the nine" {
