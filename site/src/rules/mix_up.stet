@@ -1,7 +1,7 @@
 // Reads a table of confusions: which two settings did she most often take for each other?
 import ./confusions { Confusions }
 import ./dial { Setting }
-import ./groups { finest_split, perfect_calls_keep_all_apart }
+import ./groups { Group, finest_split, perfect_calls_keep_all_apart }
 
 // The two needn't be neighbors.
 pub data MixUp { thinner: Setting, thicker: Setting } where thinner < thicker
@@ -56,6 +56,19 @@ pub fn worst_in(table: Confusions) -> MixUp {
   }
 
   worst
+}
+
+// She's never led away from trouble that her table shows. If two neighbors in one of its boxes were
+// mixed up as often as her worst, then her worst is two neighbors in one box too.
+pub proof fn boxed_neighbors_come_first(table: Confusions, box: Group, a: Setting, b: Setting) {
+  require finest_split(table).has(box) and box.first <= a and b == a + 1 and b <= box.last
+  require both_ways(table, a, b) >= worst_in(table).slices(table)
+
+  spec worst = worst_in(table)
+  claim worst.thicker == worst.thinner + 1
+  claim any group in finest_split(table) {
+    group.first <= worst.thinner and worst.thicker <= group.last
+  }
 }
 
 // She's never told of a mix-up that she didn't make.

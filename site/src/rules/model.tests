@@ -136,7 +136,10 @@ fn Diary.worst_mix_up(self) -> (Int, Int, Int)? {
     for b in a + 1..grid.size { pairs.push((a, b, grid[a][b] + grid[b][a])) }
   }
 
-  pairs.max_by(((a, b, slices)) => (slices, a + b, a - b))
+  most = pairs.map(pair => pair.2).max()
+  tied = pairs.filter(pair => pair.2 == most)
+  boxed = tied.filter(((a, b, _)) => b == a + 1 and boxes.any(box => box.0 <= a and b <= box.1))
+  (if boxed.is_empty() { tied } else { boxed }).max_by(((a, b, _)) => (a + b, a - b))
 }
 
 fn Diary.joined(self, a: Int, b: Int) -> List<Span>? {
