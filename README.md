@@ -35,7 +35,7 @@ These must always hold:
 - A dial is called confirmed only if your last two blocks on that very dial kept every setting apart.
 - However you merge, join and split, your dial has two to eight settings, which are unbroken runs that cover the shop's nine once, in order.
 - Only finishing a block on a dial, or starting a new shift, changes that dial's scores.
-- The count in your worst mix-up is what your table shows, and no other pair has more.
+- The count in your worst mix-up is what your table shows, and no other pair has more. In a tie, neighbors that your table boxes together come first.
 - Nothing is joined unless you ask, and joining changes no dial's scores.
 
 And this is how it's fitted:
@@ -43,7 +43,7 @@ And this is how it's fitted:
 - **You have one current dial,** which starts as the proposal. Each setting is cut midway between the ends of its run. The lesson shows the runs, and says how the dial came about.
 - **It's confirmed** exactly when your last two finished blocks on it each kept all of its settings apart. Blocks on other dials don't matter, and a later miss takes that away. The results say that it's confirmed, or how many good blocks it needs. Until it's confirmed, their red button is "Try again", and after that it's "Next: Second cue".
 - **Merging** is offered with the results, if your latest block on it didn't keep all apart. Each box becomes one setting. If they all ran together you get 1–5 and 6–9, and on that dial there's no offer.
-- **Your worst mix-up** is named with the results, if your latest block on it didn't keep all apart. It's the two settings that you most often called by each other's number, counting both ways, whether or not they're neighbors. A tie goes to the thicker pair.
+- **Your worst mix-up** is named with the results, if your latest block on it didn't keep all apart. It's the two settings that you most often called by each other's number, counting both ways, whether or not they're neighbors. A tie goes first to two neighbors that the table boxes together. If several of the tied pairs are like that, or none is, it goes to the thicker pair among them.
 - **Joining** is offered beside the merge, even if both would give the same dial. It makes one setting of your worst mix-up, and leaves the others. It isn't offered if the two aren't neighbors, since a setting is an unbroken run, or on a dial of two, since a dial has at least two settings. The results then say why.
 - **Splitting** is offered on a confirmed dial of up to seven settings, for each that stands for two or more of the shop's. The thicker half gets the odd one. Nothing merges, joins or splits unless you ask, and the dial that results becomes current and opens on its lesson.
 - **Your list** has each dial that you've finished a block on, the current one and the latest proposal, largest first. You can make any of them current, and it still has its blocks.
@@ -100,7 +100,7 @@ The proofs cover the code in site/src/rules. They say that its answers are right
 - **A dial is confirmed by its last two blocks.**
   - Proved: It's confirmed exactly when your last two blocks on that very dial each kept all apart. So in both, you named every setting exactly at least three times in four.
 - **Your worst mix-up is your table's.**
-  - Proved: A block has one exactly when it didn't keep all apart. Its count is the sum of that pair's two cells, and is at least 1. No other pair has more, neighbors or not, and a tie goes to the thicker pair.
+  - Proved: A block has one exactly when it didn't keep all apart. Its count is the sum of that pair's two cells, and is at least 1. No other pair has more, neighbors or not. A tie goes to two neighbors in one box, and then to the thicker pair.
 - **Your list and your receipt have the right dials.**
   - Proved: The list has each dial that you've played, the current one and the latest proposal, once each and largest first, and no other. The receipt's dial is the largest that's confirmed, and in a tie the one played last. If none is confirmed, it's the current one.
   - Only tested: The receipt's headline, and which blocks its chart and figures count.

@@ -21,15 +21,23 @@ spec fn both_ways(table: Confusions, a: Setting, b: Setting) -> Int {
   table.cell(a, b) + table.cell(b, a)
 }
 
-// A tie goes to the pair whose numbers add up to more, and then to the one that's closer together.
-fn MixUp.rank(self, table: Confusions) -> (Int, Int, Int) {
-  (@slices(table), Int(@thinner) + @thicker, @thinner)
+// A tie goes to two neighbors in one box, then to the pair whose numbers add up to more, and then
+// to the one that's closer together.
+fn MixUp.rank(self, table: Confusions, boxes: [Group]) -> (Int, Bool, Int, Int) {
+  is_boxed = @are_neighbors() and boxes.any(box => box.has(@thinner) and box.has(@thicker))
+  (@slices(table), is_boxed, Int(@thinner) + @thicker, @thinner)
+}
+
+spec fn are_boxed_neighbors(table: Confusions, a: Setting, b: Setting) -> Bool {
+  b == a + 1 and any box in finest_split(table) { box.first <= a and b <= box.last }
 }
 
 // Settings a and b were mixed up less than the pair was, or as often and they don't win the tie.
 spec fn MixUp.is_as_bad_as(self, a: Setting, b: Setting, table: Confusions) -> Bool {
   (ours, theirs) = (both_ways(table, @thinner, @thicker), both_ways(table, a, b))
   if ours != theirs { return ours > theirs }
+  is_boxed = are_boxed_neighbors(table, @thinner, @thicker)
+  if is_boxed != are_boxed_neighbors(table, a, b) { return is_boxed }
   if @thinner + @thicker != a + b { return @thinner + @thicker > a + b }
   @thicker - @thinner <= b - a
 }
@@ -40,6 +48,7 @@ pub fn worst_in(table: Confusions) -> MixUp {
     every a in 1..b { result.is_as_bad_as(a, b, table) }
   }
 
+  boxes = finest_split(table)
   var worst = MixUp { thinner: 1, thicker: 2 }
   for thicker in 3..=table.size {
     for thinner in 1..thicker {
@@ -51,7 +60,7 @@ pub fn worst_in(table: Confusions) -> MixUp {
       invariant every a in 1..thinner { worst.is_as_bad_as(a, thicker, table) }
 
       pair = MixUp { thinner, thicker }
-      if pair.rank(table) > worst.rank(table) { worst = pair }
+      if pair.rank(table, boxes) > worst.rank(table, boxes) { worst = pair }
     }
   }
 
