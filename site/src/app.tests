@@ -1,5 +1,9 @@
-import test_tabs { css, open_blank_tab, open_tab, role, wait }
-import ./apprentice { after_nine, blurred_nine, play_block, start_block, three_dial }
+import test_tabs { BrowserTab, css, open_blank_tab, open_tab, role, wait }
+import ./apprentice {
+  after_nine, all_right, blurred_nine, confirmation, nine_dial, play_again, play_block, start_block,
+  three_dial,
+}
+import ./fitting { after_proposal, dial_of_four, four_as_three }
 
 with test_tabs
 
@@ -28,6 +32,34 @@ test "only finished tickets are ticked, and a visit picks up after the furthest"
   tab.reload()
   expect tab.count(css(".done")) == 1 and tab.count(css(".tickets > :nth-child(5) .done")) == 1
   expect tab.is_visible("A dial for your eye")
+}
+
+fn ticket_after_reload(tab: BrowserTab) -> Text {
+  tab.reload()
+  tab.texts(css("[role=tab][aria-selected=true]")).join("")
+}
+
+test "a visit opens on her dial while it isn't confirmed, until she has played a cue" {
+  set_time_limit(2m)
+  (rows, headline) =
+    each((four_as_three, "You kept 3 of 4 apart"), (all_right, "You kept all 4 apart"))
+  tab = after_proposal()
+  play_block(tab, dial_of_four, rows)
+  expect ticket_after_reload(tab) == "Your dial" and tab.is_visible(headline)
+
+  if rows != all_right { play_again(tab, dial_of_four, all_right) }
+  play_again(tab, dial_of_four, all_right)
+  expect ticket_after_reload(tab) == "Second cue"
+
+  tab.click("Your dial")
+  play_again(tab, dial_of_four, ["2211", "2222", "3333", "4444"])
+  expect ticket_after_reload(tab) == "Your dial"
+
+  tab.click("Second cue")
+  play_block(tab, nine_dial, all_right)
+  expect ticket_after_reload(tab) == "Receipt"
+  tab.click("Your dial")
+  expect confirmation(tab) == "This dial needs two good blocks."
 }
 
 test "holding Enter on a key calls just one slice" {
