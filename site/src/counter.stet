@@ -26,7 +26,7 @@ pub fn Stage.is_done(self, shift: Shift) -> Bool {
   }
 }
 
-pub var stage = where_she_left_off()
+pub var stage = where_she_left_off(progress.shift)
 var cue_round = Round.stripes
 var is_studying_again = false
 var last_sample: Sample? = none
@@ -45,8 +45,20 @@ pub live outcome: Outcome? = if @round is some(round) and not @is_studying_again
 pub live sample: Sample? = if @last_sample?.dial == @dial { @last_sample } else { none }
 
 // A visit picks up after the furthest stage that she has finished.
-fn where_she_left_off() -> Stage {
-  furthest = Stage.all.last_where(stage => stage.is_done(progress.shift)) else return :warm_up
+fn where_she_left_off(shift: Shift) -> Stage {
+  spec has_played_a_cue = any round: Round {
+    round.cue is not none and shift.outcome(round) is not none
+  }
+
+  // She's led past her own dial only once it's confirmed, or she has gone on by herself.
+  claim if has_played_a_cue {
+    result == :receipt
+  } else if shift.outcome(:nine) is not none {
+    shift.current_dial() is some(own)
+      and result == if shift.fitting.is_confirmed(own) { Stage.cue } else { Stage.own }
+  }
+
+  furthest = Stage.all.last_where(stage => stage.is_done(shift)) else return :warm_up
   furthest.next() else furthest
 }
 
