@@ -42,6 +42,7 @@ And this is how it's fitted:
 
 - **You have one current dial,** which starts as the proposal. Each setting is cut midway between the ends of its run. The lesson shows the runs, and says how the dial came about.
 - **It's confirmed** exactly when your last two finished blocks on it each kept all of its settings apart. Blocks on other dials don't matter, and a later miss takes that away. The results say that it's confirmed, or how many good blocks it needs. Until it's confirmed, their red button is "Try again", and after that it's "Next: Second cue".
+- **A visit opens** on "Your dial" if your current dial isn't confirmed, and on "Second cue" if it is. That's from when you've played the nine until you've finished a block with a cue. Otherwise it opens on the ticket after the furthest that you've finished.
 - **Merging** is offered with the results, if your latest block on it didn't keep all apart. Each box becomes one setting. If they all ran together you get 1–5 and 6–9, and on that dial there's no offer.
 - **Your worst mix-up** is named with the results, if your latest block on it didn't keep all apart. It's the two settings that you most often called by each other's number, counting both ways, whether or not they're neighbors. A tie goes first to two neighbors that the table boxes together. If several of the tied pairs are like that, or none is, it goes to the thicker pair among them.
 - **Joining** is offered beside the merge, even if both would give the same dial. It makes one setting of your worst mix-up, and leaves the others. It isn't offered if the two aren't neighbors, since a setting is an unbroken run, or on a dial of two, since a dial has at least two settings. The results then say why.
@@ -52,7 +53,7 @@ And this is how it's fitted:
 
 ## The rules, and how each is checked
 
-The proofs cover the code in site/src/rules. They say that its answers are right, but not that it always gives one. For every rule below, two things are **only tested**:
+The proofs cover the code in site/src/rules, and the choice of where a visit opens. They say that its answers are right, but not that it always gives one. For every rule below, two things are **only tested**:
 
 - **The screen.** That's what is drawn and said, how long it stays, and what each key and button asks for. The tests play whole blocks by measuring the slices in the SVG, and read back the tables, charts and receipt.
 - **The save.** That's writing your shift and reading it back, opening an earlier version's save, the warnings, and two tabs that play at once. Where a rule says what opening a save keeps, the proof starts once its text has been read.
@@ -99,6 +100,9 @@ The proofs cover the code in site/src/rules. They say that its answers are right
   - Proved: A block on your current dial becomes its latest, and the one before is kept. No other block changes them, and nor does a merge, a join, a split, a pick, the warm-up or opening a save. A new shift has none. A save from before you could fit a dial has at most one such block, which is kept only if it was played on today's proposal.
 - **A dial is confirmed by its last two blocks.**
   - Proved: It's confirmed exactly when your last two blocks on that very dial each kept all apart. So in both, you named every setting exactly at least three times in four.
+- **A reload doesn't lead you away from a dial that isn't confirmed.**
+  - Proved: Once you've played the nine, the ticket that a visit opens on is "Your dial" if that isn't confirmed, and "Second cue" if it is. Once you've played a cue, it's "Receipt".
+  - Only tested: Where a visit opens before you've played the nine.
 - **Your worst mix-up is your table's.**
   - Proved: A block has one exactly when it didn't keep all apart. Its count is the sum of that pair's two cells, and is at least 1. No other pair has more, neighbors or not. A tie goes to two neighbors in one box, and then to the thicker pair.
 - **Your list and your receipt have the right dials.**

@@ -44,7 +44,8 @@ pub live outcome: Outcome? = if @round is some(round) and not @is_studying_again
 // Another tab can change her own dial while a sample from the old one is on the paper.
 pub live sample: Sample? = if @last_sample?.dial == @dial { @last_sample } else { none }
 
-// A visit picks up after the furthest stage that she has finished.
+// A visit picks up after the furthest stage that she has finished. One block ticks her own dial,
+// but doesn't finish it.
 fn where_she_left_off(shift: Shift) -> Stage {
   spec has_played_a_cue = any round: Round {
     round.cue is not none and shift.outcome(round) is not none
@@ -59,6 +60,7 @@ fn where_she_left_off(shift: Shift) -> Stage {
   }
 
   furthest = Stage.all.last_where(stage => stage.is_done(shift)) else return :warm_up
+  if furthest == :own and not shift.is_dial_confirmed() { return :own }
   furthest.next() else furthest
 }
 

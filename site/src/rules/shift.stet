@@ -216,6 +216,10 @@ pub fn Shift.current_dial(self) -> OwnDial? {
   if @outcomes.has(:nine) and @fitting.chosen is some(own) { own } else { @proposed_dial() }
 }
 
+pub fn Shift.is_dial_confirmed(self) -> Bool {
+  @current_dial() is some(own) and @fitting.is_confirmed(own)
+}
+
 // Her list of dials. Those of one size are in the order of their runs, so that they stay put.
 pub fn Shift.listed_dials(self) -> List<OwnDial> {
   claim every own: OwnDial { result.count_of(own) == Int(@is_listed(own)) }

@@ -14,9 +14,7 @@ pub view Report(round: Round, outcome: Outcome) {
   live groups = finest_split(@table)
 
   // The red button keeps her on her own dial until she can hold it.
-  live should_stay = round == :own
-    and progress.shift.current_dial() is some(own)
-    and not progress.shift.fitting.is_confirmed(own)
+  live should_stay = round == :own and not progress.shift.is_dial_confirmed()
 
   <div class="station report">
     <div class="words">
