@@ -70,3 +70,60 @@ test "on a phone it's in view, and lies over no key, ticket or button" {
   others = first.bounding_boxes(css(".tickets, .paper, .caption, main button"))
   expect not others.any(other => other.overlaps(box))
 }
+
+type Step =
+  | scored_block
+  | unscored_block
+  | stopped_block
+  | close
+  | other_ticket
+  | same_ticket
+  | turn_over
+  | pick
+  | pick_in_other_tab
+  | linger
+
+type Steps = List<Step> where it.size <= 8
+
+// Her list has two dials, so just one of them has this button.
+fn pick_other_dial(tab: BrowserTab) { tab.click(css(".dials button", text: "Use")) }
+
+fn begin_block(tab: BrowserTab) {
+  if tab.is_visible("Try again") { tab.click("Try again") }
+  start_block(tab)
+  expect times_told(tab) == 0
+}
+
+test "she's told once of an unscored block, until she closes it or moves on" (steps: Steps) {
+  set_time_limit(5m)
+  (first, second) = after_unscored_block()
+  var should_be_told = true
+  for step in steps {
+    match step {
+      :scored_block | :unscored_block => {
+        begin_block(first)
+        if step == :unscored_block { pick_other_dial(second) }
+        finish_block(first)
+      }
+      :stopped_block => {
+        begin_block(first)
+        first.click("Stop")
+      }
+      :close => if should_be_told { first.click("Dismiss") }
+      :other_ticket => for ticket in ["9 settings", "Your dial"] { first.click(ticket) }
+      :same_ticket => first.click("Your dial")
+      :turn_over => if first.is_visible("Try again") {
+        first.click("Try again")
+      } else if first.is_visible("Last results") {
+        first.click("Last results")
+      }
+      :pick => pick_other_dial(first)
+      :pick_in_other_tab => pick_other_dial(second)
+      :linger => wait(1h)
+    }
+
+    if step is :scored_block | :stopped_block | :close | :other_ticket { should_be_told = false }
+    if step == :unscored_block { should_be_told = true }
+    expect times_told(first) == Int(should_be_told) and times_told(second) == 0
+  }
+}
