@@ -37,6 +37,7 @@ These must always hold:
 - Only finishing a block on a dial, or starting a new shift, changes that dial's scores.
 - The count in your worst mix-up is what your table shows, and no other pair has more. In a tie, neighbors that your table boxes together come first.
 - Nothing is joined unless you ask, and joining changes no dial's scores.
+- You're never told that a scored block wasn't scored.
 
 And this is how it's fitted:
 
@@ -80,6 +81,7 @@ The proofs cover the code in site/src/rules, and the choice of where a visit ope
   - Only tested: Which groups are chosen in a tie, which also decides the proposal and a merge. Blind guessing on the nine seldom scores more than 1.
 - **A score goes with the dial that it was earned on.**
   - Proved: A block is recorded exactly when it's finished and has its round's dial and cue. It becomes that round's latest, and other rounds lose nothing. Starting from a new shift, no score ends up beside another dial.
+  - Only tested: You're told when a block wasn't scored, and that message goes before the next block.
 - **A cue's verdict follows the scores.**
   - Proved: "Helped" or "hurt" needs a gap of at least 4 slices in that direction, and a gap of 9 always gets one. You're told that there was no room to gain only if you'd already named at least 33 of the 36.
   - Only tested: Which gaps from 4 to 8 are enough. That's compared with the textbook formula for every pair of scores.
@@ -132,7 +134,7 @@ It's also proved, on Stet's experimental model of a page, that the function that
 - **The table is hidden during a block,** since its row totals would show which settings are still to come.
 - **Single slices,** in lessons and in blocks, land anywhere unless position is the cue.
 - **In a short, wide window,** up to 500 pixels high, the paper and its keys stay at the left, and the words go beside them. The awning, the title and the slicer aren't shown. Tests in Chromium measure this at the two sizes above.
-- **A block that's stopped or reloaded is dropped.** A finished one replaces that round's last, except on your own dials, which each keep their last two. A block on your own dial isn't scored if another tab has made a different one current by the time that it ends.
+- **A block that's stopped or reloaded is dropped.** A finished one replaces that round's last, except on your own dials, which each keep their last two. A block on your own dial isn't scored if another tab has made a different one current by the time that it ends. A message then says so, once, under the tickets. It stays until you close it, start another block or go to another ticket.
 - **The task is visual.** The controls work by keyboard and the results are text, but a slice's description can't give its thickness away.
 
 ## The code
@@ -144,4 +146,4 @@ It's also proved, on Stet's experimental model of a page, that the function that
 | screens/ | A view for each screen, with its page tests |
 | drawings/ | The bacon, the paper, the slicer and the charts, in SVG |
 
-The page uses Stet's look, tabs, dialog, toasts, tooltips, shortcuts and icons, and extra/data_table for the lists of rounds and of your dials. The table of confusions doesn't use extra/data_table. It's a square matrix with headings on both sides and boxes that span cells, its order must never change, and ten of that part's columns, at 48 pixels or more, wouldn't fit a phone.
+The page uses Stet's look, tabs, dialog, toasts, tooltips, shortcuts and icons, and extra/data_table for the lists of rounds and of your dials. The table of confusions doesn't use extra/data_table. It's a square matrix with headings on both sides and boxes that span cells, its order must never change, and ten of that part's columns, at 48 pixels or more, wouldn't fit a phone. "That block wasn't scored" is one of the look's alerts and not a toast, since a toast that stays would lie over a phone's keys or its tickets.

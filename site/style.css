@@ -139,6 +139,9 @@ h1, h2, h3 { font-family: var(--font-heading); letter-spacing: -0.01em }
 
 .finding { padding: 10px 12px; border-radius: 6px; background: light-dark(#f3e6cb, #382f27) }
 
+.closable { display: flex; gap: 8px; align-items: center; justify-content: space-between }
+.closable button { flex: none }
+
 .groups { display: flex; flex-wrap: wrap; gap: 6px; margin: 2px 0; padding: 0; list-style: none }
 
 .groups li {

@@ -50,7 +50,10 @@ view Page() {
       </header>
       <Tickets/>
       // During a block, a phone's keys need the room.
-      if run.current is none { <Warning/> }
+      if run.current is none {
+        <Warning/>
+        if counter.is_block_unscored { <Unscored/> }
+      }
       <main>
         <tabs.Panel id="stages"><Screen/></tabs.Panel>
       </main>
@@ -93,6 +96,16 @@ view Warning() {
       "Your saved shift couldn't be read, so this is a new one."
     </p>
   }
+}
+
+// This isn't a toast, since one that stays would lie over a phone's keys or its tickets.
+view Unscored() {
+  <div class="alert warning closable" role="alert">
+    <p>"That block wasn't scored, because your shift changed in another tab."</p>
+    <button class="ghost icon small" aria-label="Dismiss" on.click={counter.close_message()}>
+      <Icon name={icons.x}/>
+    </button>
+  </div>
 }
 
 view Screen() {

@@ -31,6 +31,10 @@ var cue_round = Round.stripes
 var is_studying_again = false
 var last_sample: Sample? = none
 
+// Whether to tell her that her last block wasn't scored. That lasts until she closes the message,
+// starts another block or takes another ticket.
+pub var is_block_unscored = false
+
 pub live round: Round? = if @stage == :cue { @cue_round } else { @stage.round }
 pub live dial: Dial? = if @round is some(round) { progress.shift.dial_for(round) } else { none }
 
@@ -65,6 +69,7 @@ fn where_she_left_off(shift: Shift) -> Stage {
 }
 
 pub fn go_to(stage: Stage) {
+  if stage != @stage { @is_block_unscored = false }
   @stage = stage
   @is_studying_again = false
   @last_sample = none
@@ -78,6 +83,22 @@ pub fn lead_to(stage: Stage) {
 }
 
 pub fn focus_heading() { Window.focus("heading") }
+
+pub fn begin_block() {
+  @is_block_unscored = false
+  show_lineup()
+  focus_heading()
+}
+
+pub fn end_block(is_scored: Bool) {
+  @is_block_unscored = not is_scored
+  go_to(@stage)
+}
+
+pub fn close_message() {
+  @is_block_unscored = false
+  focus_heading()
+}
 
 pub fn choose_cue(chosen: Round) {
   @cue_round = chosen

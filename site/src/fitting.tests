@@ -310,7 +310,7 @@ test "a block isn't scored on either dial if another tab picks a different one m
     wait(2s)
   }
 
-  expect first.has_text(css(".toast"), "That block wasn't scored")
+  expect first.has_text(css(".alert"), "That block wasn't scored")
   expect listed(first) == before and listed(second) == before
 }
 

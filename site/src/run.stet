@@ -1,12 +1,9 @@
 // The block that's being played, and its pace.
 import widgets/dialog
-import widgets/toasts
 import ./counter
 import ./progress
-import ./rules/block { Block }
 import ./rules/dial { Setting }
 import ./rules/play { Run }
-import ./rules/shift { Round }
 
 // The paper is bare between slices, so that one can't be compared with the next.
 const cutting_time = 400ms
@@ -21,30 +18,17 @@ pub fn start() {
   (some(round), some(dial)) = (counter.round, counter.dial) else return
   if @current is not none { return }
 
-  counter.show_lineup()
   @current = Run.deal(round, dial)
-  counter.focus_heading()
+  counter.begin_block()
 }
 
 pub fn call(setting: Setting) {
   var run = @current else return
   if not run.call(setting) { return }
 
-  if run.block.is_finished() { finish(run.round, run.block) }
+  // The block is saved at its last call, without waiting for that call's mark to clear.
+  if run.block.is_finished() { counter.end_block(progress.record(run.round, run.block)) }
   @current = run
-}
-
-// The block is saved at its last call, without waiting for that call's mark to clear.
-fn finish(round: Round, block: Block) {
-  if not progress.record(round, block) {
-    toasts.show(
-      "That block wasn't scored, because your shift changed in another tab.",
-      kind: :warning,
-      duration: 0s,
-    )
-  }
-
-  counter.go_to(counter.stage)
 }
 
 task keep_pace {

@@ -1,13 +1,19 @@
 // The message that a block wasn't scored.
+import json
 import test_tabs { BrowserTab, css, open_tab, wait }
-import ./apprentice { all_right, confirmation, play_again, play_block, start_block, thicknesses }
+import ./apprentice {
+  all_right, confirmation, open_saved, play_again, play_block, start_block, thicknesses,
+}
 import ./fitting { after_proposal, dial_of_four, dial_of_three, four_as_three }
+import ./rules/dial { Dial }
+import ./rules/helpers { played }
+import ./rules/shift { Shift }
 
 with test_tabs
 
 const message = "That block wasn't scored, because your shift changed in another tab."
 
-fn times_told(tab: BrowserTab) -> Int { tab.count(css(".toast, .alert"), showing: message) }
+fn times_told(tab: BrowserTab) -> Int { tab.count(css(".alert"), showing: message) }
 
 fn finish_block(tab: BrowserTab) {
   while tab.is_visible("Stop") {
@@ -65,7 +71,7 @@ test "on a phone it's in view, and lies over no key, ticket or button" {
   open_tab("/").click("Join just 3 and 4")
   finish_block(first)
 
-  box = first.bounding_box(css(".toast, .alert", showing: message))
+  box = first.bounding_box(css(".alert", showing: message))
   expect box.y >= 0.0 and box.y + box.height <= F64(height)
   others = first.bounding_boxes(css(".tickets, .paper, .caption, main button"))
   expect not others.any(other => other.overlaps(box))
@@ -85,7 +91,17 @@ type Step =
 
 type Steps = List<Step> where it.size <= 8
 
-// Her list has two dials, so just one of them has this button.
+// She has played two dials of two settings, whose blocks are the shortest.
+fn with_two_small_dials() -> BrowserTab {
+  var shift = Shift()
+  for calls in ["111444444", "111111777"] {
+    expect shift.record(:nine, played(Dial.house(9), calls))
+    expect shift.record(:own, played(shift.dial_for(:own) else panic("it's open"), "12"))
+  }
+
+  open_saved(json.encode(shift))
+}
+
 fn pick_other_dial(tab: BrowserTab) { tab.click(css(".dials button", text: "Use")) }
 
 fn begin_block(tab: BrowserTab) {
@@ -96,9 +112,12 @@ fn begin_block(tab: BrowserTab) {
 
 test "she's told once of an unscored block, until she closes it or moves on" (steps: Steps) {
   set_time_limit(5m)
-  (first, second) = after_unscored_block()
-  var should_be_told = true
-  for step in steps {
+  first = with_two_small_dials()
+  second = open_tab("/")
+  for tab in [first, second] { tab.click("Your dial") }
+
+  var should_be_told = false
+  for step in [Step.unscored_block].list() + steps {
     match step {
       :scored_block | :unscored_block => {
         begin_block(first)

@@ -79,7 +79,7 @@ test "a block isn't scored if another tab changes her dial in the middle of it" 
     wait(2s)
   }
 
-  expect first.has_text(css(".toast"), "That block wasn't scored")
+  expect first.has_text(css(".alert"), "That block wasn't scored")
   expect first.is_visible("Call 32 slices") and first.count(css(".matrix")) == 0
 }
 
