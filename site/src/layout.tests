@@ -65,7 +65,7 @@ test "every screen fits a phone, and a block's slice and keys are in view togeth
   expect is_on_screen(tab, css(".paper"), 640.0) and is_on_screen(tab, css(".keypad"), 640.0)
 }
 
-fn phone(width: Int, height: Int, saved: Str? = none) -> BrowserTab {
+pub fn phone(width: Int, height: Int, saved: Str? = none) -> BrowserTab {
   tab = open_blank_tab()
   tab.add_touch_screen()
   tab.resize(width, height)
@@ -75,7 +75,7 @@ fn phone(width: Int, height: Int, saved: Str? = none) -> BrowserTab {
 }
 
 // These parts are all wholly in the window, and none is on top of another.
-fn expect_in_view(tab: BrowserTab, parts: Str, count: Int, width: Int, height: Int) {
+pub fn expect_in_view(tab: BrowserTab, parts: Str, count: Int, width: Int, height: Int) {
   boxes = tab.bounding_boxes(css(parts))
   expect boxes.size == count
   for i, box in boxes {
