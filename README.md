@@ -22,7 +22,7 @@ It's written in Stet, whose pages are experimental. It has been tried only in Ch
 2. **A cue keeps the verdict that it first got.** It's judged against the block on the nine that was your latest when the cue's block finished, and keeps both figures until you replay that cue. If your latest figure on the nine is different, the cue's results say so. The receipt gives both, as in "helped (16 to 27)".
 3. **The receipt counts each round's latest block,** and not its best, so a worse try lowers the headline. For your own dial, that's the latest block on the dial that the receipt prints, if there is one.
 4. **A lesson's lineup is in order,** and the words with it announce that it runs from thin to thick. When position is the cue, the slices lie in their three places, and the words say that each set of three does.
-5. **A phone held sideways matters.** At 844 by 390 and 667 by 375, the paper, the prompt and every key are in view together, all through a block and the warm-up. Slices are smaller there, but in any one window a thickness is the same size in a lesson and in its block.
+5. **You never scroll between a slice and its keys.** In every window of at least 360 by 550, or at least 540 by 375, the paper, the prompt and every key are in view together, all through the warm-up and any block, and so is a cue's announcement. Slices may be smaller, but in any one window a thickness is the same size in every lesson and block. While a warning about saving shows, the warm-up may need a taller window.
 6. **A shift that an earlier page saved still opens,** and its tables are scored by today's rule. If that changes your own dial, your score on the old one is dropped, and otherwise it counts as your first block on that dial. A cue that was saved without its plain figure is judged against the nine in that save, and keeps that from then on. An earlier page leaves out what it doesn't know whenever it saves, so that also goes for a tab that still has it open. If that page is from before you could fit a dial, its save loses your dials and their blocks.
 7. **If a saved shift can't be read, you're told so,** and that this is a new one. Its text is kept.
 
@@ -113,7 +113,9 @@ The proofs cover the code in site/src/rules, and the choice of where a visit ope
 
 ### The page
 
-It's also proved, on Stet's experimental model of a page, that the function that erases a shift runs only after a yes in a dialog. The compiler checks that the page's code never uses the network, and that only rules/play can deal a block. It also checks that just four functions can save: those that record a block, record the warm-up, change your dial and erase the shift.
+It's only tested that a slice is in view with its keys, and has one size. Tests in Chromium tap through the warm-up, the nine and each cue in eleven windows, and measure each kind of screen in over a hundred.
+
+It's proved, on Stet's experimental model of a page, that the function that erases a shift runs only after a yes in a dialog. The compiler checks that the page's code never uses the network, and that only rules/play can deal a block. It also checks that just four functions can save: those that record a block, record the warm-up, change your dial and erase the shift.
 
 **Checked at run time.** A saved shift is checked as it's read: its dials must rise, and its tables must be whole, with equal rows. Your own dials must cover the nine, and have only their own blocks. If it fails, you get a new shift, and a message says so until you finish the warm-up or a block. At the next save, the old text is kept under the key `shift.unread`.
 
@@ -133,7 +135,7 @@ It's also proved, on Stet's experimental model of a page, that the function that
 - **Looks are left to chance,** and aren't balanced across settings. If each setting got each length exactly once, the lengths that you'd seen would hint at what's left.
 - **The table is hidden during a block,** since its row totals would show which settings are still to come.
 - **Single slices,** in lessons and in blocks, land anywhere unless position is the cue.
-- **In a short, wide window,** up to 500 pixels high, the paper and its keys stay at the left, and the words go beside them. The awning, the title and the slicer aren't shown. Tests in Chromium measure this at the two sizes above.
+- **In a short window,** the awning, the title and the slicer aren't shown. That's one up to 560 pixels high, or up to 660 if it's at most 820 wide. If it's up to 560 high and at least 540 wide, the paper and its keys stay at the left, and the words go beside them. A lesson may still need scrolling.
 - **A block that's stopped or reloaded is dropped.** A finished one replaces that round's last, except on your own dials, which each keep their last two. A block on your own dial isn't scored if another tab has made a different one current by the time that it ends. A message then says so, once, under the tickets. It stays until you close it, start another block or go to another ticket.
 - **The task is visual.** The controls work by keyboard and the results are text, but a slice's description can't give its thickness away.
 

@@ -192,6 +192,9 @@ h1, h2, h3 { font-family: var(--font-heading); letter-spacing: -0.01em }
 .marks .hit { background: var(--right); border-color: transparent }
 .marks .miss { border: 4px solid var(--destructive) }
 
+/* In the warm-up or a block, a toast that's left over from the receipt keeps clear of the keys. */
+:root:has(.marks) .toasts { --toasts-inset: 12px 12px auto auto }
+
 @media (max-width: 1080px) {
   .tickets { gap: 5px }
   .tickets [role=tab] { gap: 3px; padding: 0 4px; font-size: 0.85rem }
@@ -200,6 +203,12 @@ h1, h2, h3 { font-family: var(--font-heading); letter-spacing: -0.01em }
 @media (max-width: 820px) {
   .station { grid-template: "words" "stage" "actions" / minmax(0, 1fr); gap: 14px }
   .machine { display: none }
+
+  /* The paper has what's left of the height, on the screen with the most words, the warm-up. It goes
+     by the window alone, so that a thickness is the same size on every screen. */
+  :root { --around-paper: 470px }
+  .stage .paper { justify-self: center; max-width: max(300px, (100svh - var(--around-paper)) * 12 / 7) }
+
   .tickets { display: grid; grid-template-columns: repeat(4, auto); gap: 4px; padding: 0 2px 4px }
   .tickets [role=tab] { gap: 2px; height: 36px; min-height: 0; padding: 0 2px; font-size: 0.8rem }
 
@@ -218,28 +227,44 @@ h1, h2, h3 { font-family: var(--font-heading); letter-spacing: -0.01em }
   .sign h1 { font-size: 1.5rem }
 }
 
-/* On a phone held sideways, the paper, the prompt and the keys are pinned at the left. Everything
-   else goes beside them, so neither a warning nor a scroll can push them out of view. */
-@media (min-width: 540px) and (max-height: 500px) {
-  :root { --stage-width: 60vw; scroll-padding-top: 44px }
+/* A short window gives up the trimmings to leave the paper some room. */
+@media (max-width: 820px) and (max-height: 660px), (min-width: 540px) and (max-height: 560px) {
+  :root { --around-paper: 370px }
   .awning, .machine { display: none }
 
   /* The title is left for screen readers. */
   .sign { position: absolute; clip-path: inset(50%) }
-  .shop { max-width: none; padding: 0 12px 6px; gap: 4px }
+  .shop { padding: 6px 12px; gap: 4px }
+  .shop > .alert { padding: 6px 8px; font-size: 0.8rem; line-height: 1.3 }
+
+  .station:has(.paper) { gap: 8px }
+  .stage:has(.paper) { gap: 2px }
+  .keypad { gap: 3px; padding: 0 }
+  .key { height: 48px; font-size: 1.3rem }
+
+  .words { gap: 5px; font-size: 0.85rem; line-height: 1.3 }
+  .words h2 { font-size: 1.2rem }
+  .marks { gap: 4px }
+  .marks span { width: 14px }
+}
+
+/* If it's wide too, as on a phone held sideways, the paper, the prompt and the keys are pinned at the
+   left. Everything else goes beside them, so neither a warning nor a scroll can push them out of view. */
+@media (min-width: 540px) and (max-height: 560px) {
+  :root { --stage-width: 60vw; scroll-padding-top: 44px }
+  .shop { max-width: none; padding-top: 0 }
 
   .shop .tickets { display: flex; gap: 4px; padding: 0 2px 4px; border-top-width: 4px }
   .tickets [role=tab] { gap: 2px; height: 32px; min-height: 0; padding: 0 2px; font-size: 0.8rem }
 
   .shop:has(.paper) .tickets { position: sticky; top: 0; z-index: 1; background: var(--wall) }
   .shop:has(.paper) > :is(.alert, main) { margin-left: calc(var(--stage-width) + 12px) }
-  .station:has(.paper) { grid-template: "words" "actions" / minmax(0, 1fr); gap: 8px }
+  .station:has(.paper) { grid-template: "words" "actions" / minmax(0, 1fr) }
 
   .stage:has(.paper) {
     position: fixed;
     top: 44px;
     left: 12px;
-    gap: 2px;
     justify-self: start;
     width: var(--stage-width);
     max-width: none;
@@ -247,15 +272,9 @@ h1, h2, h3 { font-family: var(--font-heading); letter-spacing: -0.01em }
 
   /* The tickets, the prompt and the keys take 136px of the height, and the paper has the rest. */
   .stage .paper { justify-self: center; max-width: calc((100svh - 136px) * 12 / 7) }
-  .keypad { gap: 3px; padding: 0 }
-  .key { height: 48px; font-size: 1.3rem }
 
+  :root:has(.marks) .toasts { --toasts-inset: 44px 12px auto auto }
   .toasts { --toasts-inset: auto 12px 12px auto; max-width: calc(100vw - var(--stage-width) - 48px) }
-  .shop > .alert { padding: 6px 8px; font-size: 0.8rem; line-height: 1.3 }
-  .words { gap: 5px; font-size: 0.85rem; line-height: 1.3 }
-  .words h2 { font-size: 1.2rem }
   .words .segmented button { padding: 0 }
   .actions .refit { font-size: 0.85rem }
-  .marks { gap: 4px }
-  .marks span { width: 14px }
 }

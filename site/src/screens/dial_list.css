@@ -9,7 +9,7 @@
 }
 
 /* Beside the paper on a small phone held sideways, a card's labels go above their values. */
-@media (min-width: 540px) and (max-width: 780px) and (max-height: 500px) {
+@media (min-width: 540px) and (max-width: 780px) and (max-height: 560px) {
   .dials :global(td:is(:nth-child(2), :nth-child(3))) { display: block; padding-inline: 0 }
   .dials :global(td::before) { display: block; position: static; float: none; margin: 0 }
 }
