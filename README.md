@@ -23,10 +23,14 @@ It's written in Stet, whose pages are experimental. It has been tried only in Ch
 3. **The receipt counts each round's latest block,** and not its best, so a worse try lowers the headline. For your own dial, that's the latest block on the dial that the receipt prints, if there is one.
 4. **A lesson's lineup is in order,** and the words with it announce that it runs from thin to thick. When position is the cue, the slices lie in their three places, and the words say that each set of three does.
 5. **You never scroll between a slice and its keys.** In every window of at least 360 by 550, or at least 540 by 375, the paper, the prompt and every key are in view together, all through the warm-up and any block, and so is a cue's announcement. Slices may be smaller, but in any one window a thickness is the same size in every lesson and block. While a warning about saving shows, the warm-up may need a taller window.
-6. **A shift that an earlier page saved still opens,** and its tables are scored by today's rule. If that changes your own dial, your score on the old one is dropped, and otherwise it counts as your first block on that dial. A cue that was saved without its plain figure is judged against the nine in that save, and keeps that from then on. An earlier page leaves out what it doesn't know whenever it saves, so that also goes for a tab that still has it open. If that page is from before you could fit a dial, its save loses your dials and their blocks.
+6. **A shift that an earlier page saved still opens,** and its tables are scored by today's rule. If that changes your own dial, your score on the old one is dropped, and otherwise it counts as your first block on that dial. A cue that was saved without its plain figure is judged against the nine in that save, and keeps that from then on. A tab that still has an earlier page open doesn't cost you your dials. Once today's page has saved, that tab warns that it can't save, and only its own new block is lost.
 7. **If a saved shift can't be read, you're told so,** and that this is a new one. Its text is kept.
 
-The owner accepts the limits for saves edited by hand, two tabs and a crash, which are under "Not checked" below, and the choices for lineups, short windows and a tab that runs an older page. So too for a picked dial's lesson, the "Your dial" ticket, another tab's change during a block, and keeping only two blocks a dial. The tickets may scroll sideways at 540 wide.
+The owner accepts the limits for saves edited by hand, two tabs and a crash, which are under "Not checked" below, and the choices for lineups, short windows and a tab that runs an older page. So too for a picked dial's lesson, the "Your dial" ticket, another tab's change during a block, and keeping only two blocks a dial. So too for when a join isn't offered, which of two pairs is the thicker, the receipt's spacing, the places of the results' buttons, and the rest of REVIEWS.md. That leaves these limits:
+
+- A tab that can't save after another tab has saved loses its unsaved blocks on a reload, with a warning.
+- Typing needs a keyboard that gives A, B and 1 to 9. Clicking always works.
+- The tickets may scroll sideways under 360 wide, and in a short window under 667 wide.
 
 ## Your own dial
 
@@ -129,7 +133,7 @@ It's proved, on Stet's experimental model of a page, that the function that eras
 - **A dial's score** in your list is how many settings you kept apart, with the earlier of the two first. Dials of one size are in the order of their runs.
 - **The thicker of two pairs** is the one whose numbers add up to more. If that's a tie too, as with 1 and 4 against 2 and 3, it's the pair that's closer together.
 - **A dial that you pick** opens on its lesson too, which tells how you last came by it, by a proposal, a merge, a join or a split. A split is offered on a confirmed dial's lesson as well as its results.
-- **The page from just before joining** can still read a shift that has a join, and keeps its dials and blocks. It calls the join a merge, and so does this page once that one has saved.
+- **If the site is put back to an earlier page,** that one leaves out what it doesn't know when it saves. One from before you could fit a dial drops your dials. The page from just before joining keeps them and their blocks. It calls a join a merge, and so does this page once that one has saved.
 - **The "Your dial" ticket** is ticked while the current dial has a block.
 - **A cue** is tried on the same nine settings, and counts as helping if it raises your exact calls by two standard errors. It's usually played later, so practice is mixed in with it, and the page says so when the cue helped.
 - **Looks are left to chance,** and aren't balanced across settings. If each setting got each length exactly once, the lengths that you'd seen would hint at what's left.
