@@ -30,7 +30,7 @@ The owner accepts the limits for saves edited by hand, two tabs and a crash, whi
 
 - A tab that can't save after another tab has saved loses its unsaved blocks on a reload, with a warning.
 - Typing needs a keyboard that gives A, B and 1 to 9. Clicking always works.
-- The tickets may scroll sideways under 360 wide, and in a short window under 667 wide.
+- The tickets may scroll sideways under 360 wide, and in a short window under 667 wide. They can also do so at 360 wide with a desktop scrollbar, and in somewhat wider windows with a much wider font.
 
 ## Your own dial
 
