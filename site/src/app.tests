@@ -1,7 +1,7 @@
 import test_tabs { BrowserTab, css, open_blank_tab, open_tab, role, wait }
 import ./apprentice {
-  after_nine, all_right, blurred_nine, confirmation, nine_dial, play_again, play_block, start_block,
-  three_dial,
+  after_nine, all_right, blurred_nine, confirmation, nine_dial, play_again, play_block,
+  play_warm_up, seven_dial, start_block, three_dial,
 }
 import ./fitting { after_proposal, dial_of_four, four_as_three }
 
@@ -32,6 +32,15 @@ test "only finished tickets are ticked, and a visit picks up after the furthest"
   tab.reload()
   expect tab.count(css(".done")) == 1 and tab.count(css(".tickets > :nth-child(5) .done")) == 1
   expect tab.is_visible("A dial for your eye")
+}
+
+test "a visit doesn't go back for the tickets that she skipped" {
+  tab = open_tab("/")
+  play_warm_up(tab)
+  tab.click("7 settings")
+  play_block(tab, seven_dial, all_right)
+  expect ticket_after_reload(tab) == "9 settings" and tab.is_visible("The full dial")
+  expect tab.is_visible("Call 36 slices")
 }
 
 fn ticket_after_reload(tab: BrowserTab) -> Text {

@@ -64,6 +64,7 @@ pub fn play_block(tab: BrowserTab, dial: [Int], rows: [Str]) -> ignorable List<S
 }
 
 pub const five_dial = [16, 28, 40, 52, 64]
+pub const seven_dial = [16, 24, 32, 40, 48, 56, 64]
 
 // The table of confusions, with a word for each row and a dot for an empty cell.
 pub fn table_rows(tab: BrowserTab) -> List<Text> {

@@ -207,3 +207,20 @@ test "a join does nothing if another tab has just changed her dial, or her worst
   tab.click("Join just 3 and 4")
   expect listed(tab) == listed(elsewhere) and mix_up(tab) == mix_up(elsewhere)
 }
+
+test "a single slice leaves the paper when another tab joins two settings of its dial" {
+  first = after_block(four_as_three)
+  first.click("Try again")
+  first.click("Cut 4")
+  expect thicknesses(first) == [55]
+
+  open_tab("/").click("Join just 3 and 4")
+  expect thicknesses(first) == dial_of_three and first.count(css(".alert")) == 0
+}
+
+test "she stays on a new dial's lesson when another tab finishes the first block on it" {
+  first = after_block(four_as_three)
+  first.click("Join just 3 and 4")
+  play_block(open_tab("/"), dial_of_three, all_right)
+  expect first.is_visible("A dial for your eye") and first.is_visible("Last results")
+}

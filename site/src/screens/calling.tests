@@ -165,3 +165,18 @@ test "a block with no calls in it stops without a question" {
   tab.click("Stop")
   expect tab.is_visible("Call 12 slices")
 }
+
+test "stopping while the last mark shows asks nothing, and the block is scored" {
+  tab = in_a_block()
+  for _ in 0..11 {
+    tab.press("{setting_on_paper(tab, three_dial)}")
+    wait(2s)
+  }
+
+  tab.press("{setting_on_paper(tab, three_dial) % 3 + 1}")
+  expect tab.count(css(".sticker.wrong")) == 1
+  tab.click("Stop")
+  expect not tab.is_visible("Stop this block?")
+  expect tab.is_visible("You kept all 3 apart")
+  expect tab.is_visible("You named 11 of 12 slices exactly.")
+}

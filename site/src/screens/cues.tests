@@ -104,6 +104,40 @@ test "each cue gets its own verdict, against the full dial without one" {
     == ["helped (16 to 36)", "can't tell (16 to 16)", "hurt (16 to 4)"]
 }
 
+fn after_perfect_length() -> BrowserTab {
+  tab = after_nine(all_right)
+  for control in ["Second cue", "Length"] { tab.click(control) }
+  play_block(tab, nine_dial, all_right)
+  tab
+}
+
+test "a cue can't show a gain over a perfect nine" {
+  set_time_limit(2m)
+  tab = after_perfect_length()
+  expect tab.is_visible("You were already too good for a cue to show any gain.")
+  expect receipt_lines(tab).last() == "Adding length: can't tell (36 to 36)"
+}
+
+test "the cue that she chose stays chosen until a reload or a new shift" {
+  set_time_limit(2m)
+  tab = after_perfect_length()
+  for ticket in ["Receipt", "Second cue"] { tab.click(ticket) }
+  expect tab.is_visible("9 with length · Results")
+
+  tab.reload()
+  expect tab.texts(css("[role=tab][aria-selected=true]")) == ["Receipt"]
+  tab.click("Second cue")
+  expect tab.is_visible("Add a second cue") and tab.is_visible("Stripes are a cue.")
+
+  for control in ["Length", "Receipt", "New shift", "Erase them", "9 settings"] {
+    tab.click(control)
+  }
+
+  play_block(tab, nine_dial, all_right)
+  tab.click("Second cue")
+  expect tab.is_visible("Add a second cue") and tab.is_visible("Stripes are a cue.")
+}
+
 test "a cue keeps its figures and its verdict until she replays that cue" {
   set_time_limit(2m)
   tab = at_cue("Stripes")

@@ -2,7 +2,7 @@ import json
 import test_tabs { BrowserTab, css, open_blank_tab, open_tab }
 import ../apprentice {
   after_nine, all_right, blurred_dial, blurred_nine, five_dial, nine_dial, play_block, play_warm_up,
-  three_dial,
+  receipt_lines, seven_dial, three_dial,
 }
 import ../rules/dial { Dial, Setting }
 import ../rules/helpers { played }
@@ -49,6 +49,7 @@ test "the table, the stacks and the receipt all show the shift that she played" 
     "helped (16 to 36)",
   ]
   tab.click("Copy the receipt")
+  expect tab.is_visible("The receipt is copied.")
   expect tab.copied() == """
     Name That Slice
 
@@ -136,6 +137,19 @@ test "before any block, the receipt says what to do" {
   tab.click("Receipt")
   tab.click("Start with three")
   expect tab.is_visible("Call 12 slices")
+}
+
+test "the warm-up alone rings nothing up, and one small dial gives a slip of two lines" {
+  tab = open_tab("/")
+  play_warm_up(tab)
+  tab.click("Receipt")
+  expect tab.is_visible("Nothing to ring up yet")
+
+  tab.click("7 settings")
+  play_block(tab, seven_dial, all_right)
+  expect receipt_lines(tab) == ["Pairs told apart: 8 of 8", "Most kept apart: 7"]
+  expect tab.is_visible("You held 7 thicknesses in your head")
+  expect tab.has_text(css(".overview"), "You haven't tried the full dial yet.")
 }
 
 test "a new shift asks first, and then erases everything" {
