@@ -5,6 +5,7 @@ import widgets/tabs
 import widgets/toasts
 import widgets/tooltips
 import ./commands
+import ./copier { BrowserCopier, Copier }
 import ./counter { Stage }
 import ./progress
 import ./rules/shift { Round }
@@ -16,6 +17,8 @@ import ./screens/lesson { Lesson }
 import ./screens/locked { Locked }
 import ./screens/receipt { Receipt }
 import ./screens/report { Report }
+
+with Copier = BrowserCopier {}
 
 // The shift is never erased unless she has said yes.
 claim before progress.erase() { dialog.confirm returned true }

@@ -2,6 +2,7 @@
 import extra/data_table
 import widgets/dialog
 import widgets/toasts
+import ../copier { Copier }
 import ../counter
 import ../drawings/stacks { Stacks }
 import ../progress
@@ -95,7 +96,7 @@ view Slip() {
 action copy_receipt() {
   skip if running
 
-  if await Clipboard.write(receipt_text(progress.shift)) {
+  if await Copier.write(receipt_text(progress.shift)) is :copied {
     toasts.show("The receipt is copied.", kind: :success)
   } else {
     toasts.show("This browser wouldn't copy it.", kind: :error)

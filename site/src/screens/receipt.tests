@@ -152,6 +152,22 @@ test "the warm-up alone rings nothing up, and one small dial gives a slip of two
   expect tab.has_text(css(".overview"), "You haven't tried the full dial yet.")
 }
 
+type RefusingCopier {}
+
+RefusingCopier is Copier {
+  fn write(self, _text: Str) -> Copier.write { :refused }
+}
+
+test "she's told if the browser won't copy the receipt" with Copier = RefusingCopier {} {
+  tab = open_tab("/")
+  tab.click("7 settings")
+  play_block(tab, seven_dial, all_right)
+  tab.click("Receipt")
+  tab.click("Copy the receipt")
+  expect tab.is_visible("This browser wouldn't copy it.")
+  expect not tab.is_visible("The receipt is copied.")
+}
+
 test "a new shift asks first, and then erases everything" {
   tab = after_nine(List.filled(9, "5555"))
   tab.click("Receipt")
