@@ -1,9 +1,8 @@
 import test_tabs { BrowserTab, css, open_blank_tab, open_tab, role, wait }
 import ./apprentice {
-  after_nine, all_right, blurred_nine, confirmation, nine_dial, play_again, play_block,
-  play_warm_up, seven_dial, start_block, three_dial,
+  after_nine, after_proposal, all_right, blurred_nine, confirmation, dial_of_four, four_as_three,
+  nine_dial, play_again, play_block, play_warm_up, seven_dial, start_block, three_dial,
 }
-import ./fitting { after_proposal, dial_of_four, four_as_three }
 
 with test_tabs
 

@@ -1,6 +1,8 @@
 // The clipboard. It's behind a port because a test's browser never refuses to copy.
 
-pub port Copier { write(text: Str) within forever -> copied | refused }
+pub port Copier {
+  write(text: Str) within forever -> copied | refused
+}
 
 pub data BrowserCopier {}
 

@@ -2,8 +2,9 @@
 import json
 import test_tabs { BrowserTab, css, open_tab, role, wait }
 import ./apprentice {
-  after_nine, all_right, confirmation, eight_dial, nine_dial, open_saved, play_again, play_block,
-  receipt_lines, replay_nine, start_block, thicknesses,
+  after_proposal, all_right, confirmation, dial_of_four, dial_of_three, eight_dial, four_as_three,
+  listed, merge, nine_as_four, nine_dial, one_slip, open_saved, play_again, play_block, printed,
+  receipt_lines, red_buttons, replay_nine, start_block, stretched, thicknesses,
 }
 import ./rules/dial { Dial }
 import ./rules/helpers { played }
@@ -11,27 +12,8 @@ import ./rules/shift { Shift }
 
 with test_tabs
 
-pub const merge = "Merge what I mixed up"
-
-// These calls give her 1, 2–3, 4–5 and 6–9.
-pub const nine_as_four: List<Text> = [
-  "1111", "2222", "2222", "4444", "4444", "6666", "6666", "6666", "6666",
-]
-
-pub const dial_of_four = [16, 25, 37, 55]
-pub const dial_of_three = [16, 25, 49]
-pub const stretched = [16, 25, 40, 58]
 const two_halves = [28, 55]
-
-pub const four_as_three: List<Text> = ["1111", "2222", "3333", "3333"]
-pub const one_slip: List<Text> = ["1111", "2223", "3333"]
 const all_ones = List.filled(8, "1111")
-
-pub fn after_proposal() -> BrowserTab {
-  tab = after_nine(nine_as_four)
-  tab.click("Your dial")
-  tab
-}
 
 fn after_merging() -> BrowserTab {
   tab = after_proposal()
@@ -49,18 +31,6 @@ fn after_confirming() -> BrowserTab {
 
 fn splits(tab: BrowserTab) -> List<Text> {
   tab.texts(css("button")).filter(label => label.starts_with("Split"))
-}
-
-pub fn red_buttons(tab: BrowserTab) -> List<Text> { tab.texts(css("button.primary")) }
-
-// Each row of her list: its runs, its last two scores, whether it's confirmed, and its button.
-pub fn listed(tab: BrowserTab) -> List<Text> {
-  tab.texts(css(".dials tbody td")).chunks(4).map(row => row.join(" | "))
-}
-
-// The receipt's lines about her dial.
-pub fn printed(tab: BrowserTab) -> List<Text> {
-  receipt_lines(tab).filter(line => line.starts_with("Your"))
 }
 
 // The receipt's row for her own dial, and its stack in the chart.

@@ -2,8 +2,7 @@
 import json
 import random
 import test_tabs { BrowserTab, css, wait }
-import ./apprentice { play_warm_up, start_block }
-import ./layout { expect_in_view, phone }
+import ./apprentice { expect_in_view, phone, play_warm_up, start_block }
 import ./rules/dial { Dial }
 import ./rules/helpers { played }
 import ./rules/shift { Shift }

@@ -1,17 +1,12 @@
 // Naming her worst mix-up, and joining it.
 import test_tabs { BrowserTab, css, open_tab, role }
 import ./apprentice {
-  after_nine, all_right, confirmation, eight_dial, play_again, play_block, table_rows, thicknesses,
-}
-import ./fitting {
-  after_proposal, dial_of_four, dial_of_three, four_as_three, listed, merge, printed, red_buttons,
-  stretched,
+  after_nine, after_proposal, all_right, confirmation, dial_of_four, dial_of_three, eight_dial,
+  four_as_three, listed, merge, play_again, play_block, printed, red_buttons, stretched, table_rows,
+  thicknesses, two_mix_ups,
 }
 
 with test_tabs
-
-// She calls every 4 "3", and two of the 1s "2".
-pub const two_mix_ups: List<Text> = ["1122", "2222", "3333", "3333"]
 
 // She's on the results of her first block on 1, 2–3, 4–5, 6–9.
 fn after_block(rows: [Str]) -> BrowserTab {

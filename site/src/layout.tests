@@ -1,12 +1,9 @@
-import test_tabs { BrowserTab, css, open_blank_tab, open_tab, role, wait }
+import test_tabs { BrowserTab, css, open_tab, role, wait }
 import ./apprentice {
-  after_nine, all_right, play_block, three_dial, blurred_nine, nine_dial, setting_on_paper,
-  start_block, thicker_letter, eight_dial, thicknesses,
+  after_nine, all_right, blurred_nine, dial_of_four, dial_of_three, eight_dial, expect_in_view,
+  four_as_three, merge, nine_as_four, nine_dial, one_slip, phone, play_block, setting_on_paper,
+  start_block, stretched, thicker_letter, thicknesses, three_dial, two_mix_ups,
 }
-import ./fitting {
-  dial_of_four, dial_of_three, four_as_three, merge, nine_as_four, one_slip, stretched,
-}
-import ./joining { two_mix_ups }
 
 with test_tabs
 
@@ -63,26 +60,6 @@ test "every screen fits a phone, and a block's slice and keys are in view togeth
 
   start_block(tab)
   expect is_on_screen(tab, css(".paper"), 640.0) and is_on_screen(tab, css(".keypad"), 640.0)
-}
-
-pub fn phone(width: Int, height: Int, saved: Str? = none) -> BrowserTab {
-  tab = open_blank_tab()
-  tab.add_touch_screen()
-  tab.resize(width, height)
-  tab.store(:local, "shift", saved)
-  tab.visit("/")
-  tab
-}
-
-// These parts are all wholly in the window, and none is on top of another.
-pub fn expect_in_view(tab: BrowserTab, parts: Str, count: Int, width: Int, height: Int) {
-  boxes = tab.bounding_boxes(css(parts))
-  expect boxes.size == count
-  for i, box in boxes {
-    expect box.x >= 0.0 and box.width > 0.0 and box.x + box.width <= F64(width)
-    expect box.y >= 0.0 and box.height > 0.0 and box.y + box.height <= F64(height)
-    expect not boxes[..i].any(other => other.overlaps(box))
-  }
 }
 
 const play_area = ".tickets, .words, .paper, .caption, .key"

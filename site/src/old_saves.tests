@@ -3,10 +3,10 @@
 import json { Json }
 import test_tabs { css }
 import ./apprentice {
-  all_right, blurred_nine, nine_dial, one_slip_each, one_too_high, replay_nine, open_saved,
-  confirmation, eight_dial, play_again, receipt_lines, slices_on_paper, table_rows, three_dial,
+  all_right, blurred_nine, confirmation, dial_of_four, dial_of_three, eight_dial, four_as_three,
+  listed, nine_as_four, nine_dial, one_slip_each, one_too_high, open_saved, play_again,
+  receipt_lines, replay_nine, slices_on_paper, table_rows, three_dial,
 }
-import ./fitting { dial_of_four, dial_of_three, four_as_three, listed, nine_as_four }
 import ./rules/groups { Group }
 import ./rules/own_dial { OwnDial }
 

@@ -2,9 +2,9 @@
 import json
 import test_tabs { BrowserTab, css, open_tab, wait }
 import ./apprentice {
-  all_right, confirmation, open_saved, play_again, play_block, start_block, thicknesses,
+  after_proposal, all_right, confirmation, dial_of_four, dial_of_three, four_as_three, open_saved,
+  play_again, play_block, start_block, thicknesses,
 }
-import ./fitting { after_proposal, dial_of_four, dial_of_three, four_as_three }
 import ./rules/dial { Dial }
 import ./rules/helpers { played }
 import ./rules/shift { Shift }

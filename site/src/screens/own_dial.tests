@@ -1,7 +1,7 @@
-import test_tabs { css, open_tab, role, wait }
+import test_tabs { css, open_tab, wait }
 import ../apprentice {
-  after_nine, all_right, blurred_dial, blurred_nine, confirmation, one_slip_each, play_again,
-  receipt_lines, nine_dial, numbers_in, play_block, replay_nine, slices_on_paper, start_block,
+  after_nine, all_right, blurred_dial, blurred_nine, confirmation, nine_dial, numbers_in,
+  one_slip_each, play_again, play_block, receipt_lines, replay_nine, slices_on_paper, start_block,
   thicknesses,
 }
 
