@@ -1,7 +1,7 @@
-import test_tabs { BrowserTab, css, open_blank_tab, open_tab, role, wait }
+import test_tabs { BrowserTab, css, open_tab, role, wait }
 import ./apprentice {
   after_nine, after_proposal, all_right, blurred_nine, confirmation, dial_of_four, four_as_three,
-  nine_dial, play_again, play_block, play_warm_up, seven_dial, start_block, three_dial,
+  nine_dial, open_saved, play_again, play_block, play_warm_up, seven_dial, start_block, three_dial,
 }
 
 with test_tabs
@@ -92,9 +92,7 @@ test "a reload in the middle of a block drops it" {
 }
 
 test "a save that can't be read starts a new shift" {
-  tab = open_blank_tab()
-  tab.store(:local, "shift", `{"outcomes": 7}`)
-  tab.visit("/")
+  tab = open_saved(`{"outcomes": 7}`)
   expect tab.is_visible("Which one is thicker?")
 }
 

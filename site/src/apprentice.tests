@@ -54,17 +54,16 @@ pub const one_slip: List<Text> = ["1111", "2223", "3333"]
 
 // Opening the page.
 
-pub fn open_saved(text: Str) -> BrowserTab {
-  tab = open_blank_tab()
-  tab.store(:local, "shift", text)
-  tab.visit("/")
-  tab
-}
+pub fn open_saved(text: Str) -> BrowserTab { visit_with(open_blank_tab(), text) }
 
 pub fn phone(width: Int, height: Int, saved: Str? = none) -> BrowserTab {
   tab = open_blank_tab()
   tab.add_touch_screen()
   tab.resize(width, height)
+  visit_with(tab, saved)
+}
+
+fn visit_with(tab: BrowserTab, saved: Str?) -> BrowserTab {
   tab.store(:local, "shift", saved)
   tab.visit("/")
   tab
@@ -96,6 +95,11 @@ pub fn play_warm_up(tab: BrowserTab, mistakes: Int = 0) {
   }
 }
 
+// A screen that's showing results starts over, and any other stays as it is.
+pub fn leave_results(tab: BrowserTab) {
+  if tab.is_visible("Try again") { tab.click("Try again") }
+}
+
 pub fn start_block(tab: BrowserTab) {
   tab.click(css(".actions .primary"))
   wait(500ms)
@@ -104,17 +108,39 @@ pub fn start_block(tab: BrowserTab) {
 // Plays a whole block from its lesson, and returns its slices.
 pub fn play_block(tab: BrowserTab, dial: [Int], rows: [Str]) -> ignorable List<Seen> {
   start_block(tab)
+  call_slices(tab, dial, rows, number => tab.press(number))
+}
 
+// Answers every slice of a block that has just started, and returns them. `call` gives the page one
+// number.
+pub fn call_slices(
+  tab: BrowserTab,
+  dial: [Int],
+  rows: [Str],
+  call: fn(Str),
+) -> ignorable List<Seen> {
   var seen = List<Seen>()
   for _ in 0..4 * dial.size {
-    setting = setting_on_paper(tab, dial)
-    times_before = seen.count(slice => slice.thickness == dial[setting - 1])
-    seen.extend(slices_on_paper(tab))
-    tab.press("{Char(rows[setting - 1][times_before])}")
+    slice = only_slice(tab)
+    times_before = seen.count(earlier => earlier.thickness == slice.thickness)
+    call("{Char(rows[setting_of(slice, dial) - 1][times_before])}")
+    seen.push(slice)
     wait(2s)
   }
 
   seen
+}
+
+// Calls every slice that's left "1", and returns how many there were.
+pub fn finish_block(tab: BrowserTab) -> ignorable Int {
+  var calls = 0
+  while tab.is_visible("Stop") {
+    tab.press("1")
+    wait(2s)
+    calls += 1
+  }
+
+  calls
 }
 
 pub fn play_again(tab: BrowserTab, dial: [Int], rows: [Str]) {
@@ -161,8 +187,14 @@ pub fn numbers_in(text: Str) -> List<F64> {
 fn whole(number: F64) -> Int { number.round().to_int() else panic("it's not a number") }
 
 // Which of the dial's settings cut the one slice that's on the paper.
-pub fn setting_on_paper(tab: BrowserTab, dial: [Int]) -> Int {
+pub fn setting_on_paper(tab: BrowserTab, dial: [Int]) -> Int { setting_of(only_slice(tab), dial) }
+
+fn only_slice(tab: BrowserTab) -> Seen {
   [slice] = slices_on_paper(tab) else panic("there should be just one slice")
+  slice
+}
+
+fn setting_of(slice: Seen, dial: [Int]) -> Int {
   1 + (dial.find(slice.thickness) else panic("no setting cuts {slice.thickness}"))
 }
 

@@ -1,10 +1,10 @@
 // Merging, splitting and picking her own dials. Each `after_` helper goes on from the one before.
 import json
-import test_tabs { BrowserTab, css, open_tab, role, wait }
+import test_tabs { BrowserTab, css, open_tab, role }
 import ./apprentice {
-  after_proposal, all_right, confirmation, dial_of_four, dial_of_three, eight_dial, four_as_three,
-  listed, merge, nine_as_four, nine_dial, one_slip, open_saved, play_again, play_block, printed,
-  receipt_lines, red_buttons, replay_nine, start_block, stretched, thicknesses,
+  after_proposal, all_right, confirmation, dial_of_four, dial_of_three, eight_dial, finish_block,
+  four_as_three, listed, merge, nine_as_four, nine_dial, one_slip, open_saved, play_again,
+  play_block, printed, receipt_lines, red_buttons, replay_nine, start_block, stretched, thicknesses,
 }
 import ./rules/dial { Dial }
 import ./rules/helpers { played }
@@ -275,11 +275,7 @@ test "a block isn't scored on either dial if another tab picks a different one m
   second = open_tab("/")
   second.click("Use 1, 2–3, 4–5, 6–9")
   before = listed(second)
-  for _ in 0..12 {
-    first.press("1")
-    wait(2s)
-  }
-
+  expect finish_block(first) == 12
   expect first.has_text(css(".alert"), "That block wasn't scored")
   expect listed(first) == before and listed(second) == before
 }

@@ -1,8 +1,8 @@
 import test_tabs { BrowserTab, css, open_tab, role, wait }
 import ./apprentice {
-  after_nine, all_right, blurred_nine, dial_of_four, dial_of_three, eight_dial, expect_in_view,
-  four_as_three, merge, nine_as_four, nine_dial, one_slip, phone, play_block, setting_on_paper,
-  start_block, stretched, thicker_letter, thicknesses, three_dial, two_mix_ups,
+  after_nine, all_right, blurred_nine, call_slices, dial_of_four, dial_of_three, eight_dial,
+  expect_in_view, four_as_three, merge, nine_as_four, nine_dial, one_slip, phone, play_block,
+  setting_on_paper, start_block, stretched, thicker_letter, thicknesses, three_dial, two_mix_ups,
 }
 
 with test_tabs
@@ -168,21 +168,13 @@ fn expect_nothing_cut_off(tab: BrowserTab, width: Int) {
 fn play_by(tab: BrowserTab, hands: Hands, dial: [Int], rows: [Str]) {
   choose(tab, hands, "Call {4 * dial.size} slices")
   wait(500ms)
-
-  var times_cut = List.filled(dial.size, 0)
-  for _ in 0..4 * dial.size {
-    row = setting_on_paper(tab, dial) - 1
-    called = "{Char(rows[row][times_cut[row]])}"
-    times_cut[row] += 1
-    if hands is :taps(width, height) {
+  call_slices(tab, dial, rows, number => match hands {
+    :taps(width, height) => {
       expect_in_view(tab, ".paper, .caption, .key", 2 + dial.size, width, height)
-      tab.tap("Call {called}")
-    } else {
-      tab.press(called)
+      tab.tap("Call {number}")
     }
-
-    wait(2s)
-  }
+    :keys => tab.press(number)
+  })
 
   if hands is :taps(width, _) { expect_nothing_cut_off(tab, width) }
 }

@@ -5,7 +5,7 @@ import test_tabs { css }
 import ./apprentice {
   all_right, blurred_nine, confirmation, dial_of_four, dial_of_three, eight_dial, four_as_three,
   listed, nine_as_four, nine_dial, one_slip_each, one_too_high, open_saved, play_again,
-  receipt_lines, replay_nine, slices_on_paper, table_rows, three_dial,
+  receipt_lines, replay_nine, table_rows, thicknesses, three_dial,
 }
 import ./rules/groups { Group }
 import ./rules/own_dial { OwnDial }
@@ -21,9 +21,8 @@ fn old_outcome(dial: [Int], rows: [Text]) -> Text {
     4 * dial.size,
     i => `{"cut":` + "{i / 4 + 1}" + `,"called":` + "{Char(rows[i / 4][i % 4])}" + `}`,
   )
-  thicknesses = dial.map(thickness => "{thickness}").join(",")
   `{"dial":{"thicknesses":[DIAL]},"table":{"size":SIZE,"answers":[ANSWERS]}}`
-    .replace("DIAL", thicknesses)
+    .replace("DIAL", dial.map(thickness => "{thickness}").join(","))
     .replace("SIZE", "{dial.size}")
     .replace("ANSWERS", answers.join(","))
 }
@@ -39,7 +38,7 @@ test "an old table is scored by today's rule, and a score on the dial that it us
   tab = open_saved(old_shift(split_too_finely))
   expect tab.texts(css("[role=tab]:has(.done)")) == ["9 settings"]
   expect tab.is_visible("Call 8 slices") and tab.count(css(".matrix")) == 0
-  expect slices_on_paper(tab).map(slice => slice.thickness) == [28, 55]
+  expect thicknesses(tab) == [28, 55]
 
   tab.click("9 settings")
   expect table_rows(tab) == [
@@ -62,7 +61,7 @@ test "the score that went stays gone, even if she earns that dial again, and the
   tab = open_saved(saved.replace(`{"outcomes"`, `{"pairs_right":7,"outcomes"`))
   replay_nine(tab, List.filled(4, "2222") + List.filled(4, "6666") + ["9999"])
   tab.reload()
-  expect slices_on_paper(tab).map(slice => slice.thickness) == [25, 49, 64]
+  expect thicknesses(tab) == [25, 49, 64]
   expect tab.texts(css("[role=tab]:has(.done)")) == ["Warm-up", "3 settings", "9 settings"]
   expect receipt_lines(tab).has("Pairs told apart: 7 of 8")
 }

@@ -1,5 +1,7 @@
 import test_tabs { BrowserTab, css, open_tab }
-import ./apprentice { all_right, five_dial, open_saved, play_block, play_warm_up, three_dial }
+import ./apprentice {
+  all_right, five_dial, leave_results, open_saved, play_block, play_warm_up, three_dial,
+}
 
 with test_tabs
 
@@ -69,7 +71,7 @@ fn take_step(tab: BrowserTab, step: Step) {
   match step {
     :warm_up => {
       tab.click("Warm-up")
-      if tab.is_visible("Try again") { tab.click("Try again") }
+      leave_results(tab)
       play_warm_up(tab)
     }
     :block => play_three(tab, ["1111", "2222", "3332"])
@@ -86,7 +88,7 @@ fn take_step(tab: BrowserTab, step: Step) {
 
 fn play_three(tab: BrowserTab, rows: [Str]) {
   tab.click("3 settings")
-  if tab.is_visible("Try again") { tab.click("Try again") }
+  leave_results(tab)
   play_block(tab, three_dial, rows)
 }
 

@@ -2,8 +2,8 @@
 import json
 import test_tabs { BrowserTab, css, open_tab, wait }
 import ./apprentice {
-  after_proposal, all_right, confirmation, dial_of_four, dial_of_three, four_as_three, open_saved,
-  play_again, play_block, start_block, thicknesses,
+  after_proposal, all_right, confirmation, dial_of_four, dial_of_three, finish_block, four_as_three,
+  leave_results, open_saved, play_again, play_block, start_block, thicknesses,
 }
 import ./rules/dial { Dial }
 import ./rules/helpers { played }
@@ -15,27 +15,20 @@ const message = "That block wasn't scored, because your shift changed in another
 
 fn times_told(tab: BrowserTab) -> Int { tab.count(css(".alert"), showing: message) }
 
-fn finish_block(tab: BrowserTab) {
-  while tab.is_visible("Stop") {
-    tab.press("1")
-    wait(2s)
-  }
-}
-
-// The second tab joins 3 and 4 while the first is in a block on her dial of four.
-fn after_unscored_block() -> (BrowserTab, BrowserTab) {
-  first = after_proposal()
+// A second tab, which is returned, joins 3 and 4 while the first is in a block on her dial of four.
+fn play_unscored_block(first: BrowserTab) -> ignorable BrowserTab {
   play_block(first, dial_of_four, four_as_three)
   first.click("Try again")
   start_block(first)
   second = open_tab("/")
   second.click("Join just 3 and 4")
   finish_block(first)
-  (first, second)
+  second
 }
 
 test "the message stays until she starts another block, and isn't beside those that are scored" {
-  (tab, _) = after_unscored_block()
+  tab = after_proposal()
+  play_unscored_block(tab)
   expect times_told(tab) == 1
   wait(1m)
   expect times_told(tab) == 1 and thicknesses(tab) == dial_of_three
@@ -49,7 +42,8 @@ test "the message stays until she starts another block, and isn't beside those t
 }
 
 test "it goes when she takes another ticket, and comes once for the next that isn't scored" {
-  (first, second) = after_unscored_block()
+  first = after_proposal()
+  second = play_unscored_block(first)
   first.click("Receipt")
   expect times_told(first) == 0
 
@@ -65,11 +59,7 @@ test "on a phone it's in view, and lies over no key, ticket or button" {
   (width, height) = each((360, 640), (667, 375))
   first = after_proposal()
   first.resize(width, height)
-  play_block(first, dial_of_four, four_as_three)
-  first.click("Try again")
-  start_block(first)
-  open_tab("/").click("Join just 3 and 4")
-  finish_block(first)
+  play_unscored_block(first)
 
   box = first.bounding_box(css(".alert", showing: message))
   expect box.y >= 0.0 and box.y + box.height <= F64(height)
@@ -105,7 +95,7 @@ fn with_two_small_dials() -> BrowserTab {
 fn pick_other_dial(tab: BrowserTab) { tab.click(css(".dials button", text: "Use")) }
 
 fn begin_block(tab: BrowserTab) {
-  if tab.is_visible("Try again") { tab.click("Try again") }
+  leave_results(tab)
   start_block(tab)
   expect times_told(tab) == 0
 }

@@ -1,7 +1,7 @@
-import test_tabs { BrowserTab, css, open_tab, wait }
+import test_tabs { BrowserTab, css, open_tab }
 import ../apprentice {
-  Seen, after_nine, all_right, blurred_nine, nine_dial, one_slip_each, play_block, receipt_lines,
-  replay_nine, slices_on_paper, start_block,
+  Seen, after_nine, all_right, blurred_nine, finish_block, nine_dial, one_slip_each, play_again,
+  play_block, receipt_lines, replay_nine, slices_on_paper, start_block,
 }
 
 with test_tabs
@@ -154,8 +154,7 @@ test "a cue keeps its figures and its verdict until she replays that cue" {
   expect receipt_lines(tab).last() == "Adding stripes: helped (16 to 27)"
 
   tab.click("Second cue")
-  tab.click("Try again")
-  play_block(tab, nine_dial, one_slip_each)
+  play_again(tab, nine_dial, one_slip_each)
   expect tab.texts(css(".bar strong")) == ["36", "27"]
   expect tab.has_text(css(".verdict"), "You did worse")
   expect not tab.has_text(css(".verdict"), "latest")
@@ -182,11 +181,7 @@ test "a cue is judged against a nine that another tab finishes in the middle of 
   first = at_cue("Stripes")
   start_block(first)
   replay_nine(open_tab("/"), all_right)
-  for _ in 0..36 {
-    first.press("1")
-    wait(2s)
-  }
-
+  expect finish_block(first) == 36
   expect first.texts(css(".bar strong")) == ["36", "4"]
   expect receipt_lines(open_tab("/")).last() == "Adding stripes: hurt (36 to 4)"
 }

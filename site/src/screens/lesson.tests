@@ -1,5 +1,5 @@
 import test_tabs { BrowserTab, css, open_tab }
-import ../apprentice { Seen, after_nine, blurred_nine, play_warm_up, slices_on_paper }
+import ../apprentice { Seen, after_nine, blurred_nine, play_warm_up, slices_on_paper, thicknesses }
 
 with test_tabs
 
@@ -48,12 +48,12 @@ test "a number cuts that slice alone, by its button or by its key" {
   tab = open_tab("/")
   tab.click("5 settings")
   tab.click("Cut 2")
-  expect slices_on_paper(tab).map(slice => slice.thickness) == [28]
+  expect thicknesses(tab) == [28]
   expect tab.is_visible("This is setting 2, at 2.8 mm.")
 
   tab.press("4")
   tab.press("6")
-  expect slices_on_paper(tab).map(slice => slice.thickness) == [52]
+  expect thicknesses(tab) == [52]
   expect tab.texts(css(".key.lit")) == ["4"] and tab.texts(css(".reading")) == ["4"]
 
   expect tab.texts(css(".sticker")) == ["4"]

@@ -1,8 +1,8 @@
-import test_tabs { css, open_tab, wait }
+import test_tabs { css, open_tab }
 import ../apprentice {
-  after_nine, all_right, blurred_dial, blurred_nine, confirmation, nine_dial, numbers_in,
-  one_slip_each, play_again, play_block, receipt_lines, replay_nine, slices_on_paper, start_block,
-  thicknesses,
+  after_nine, all_right, blurred_dial, blurred_nine, confirmation, finish_block, nine_dial,
+  numbers_in, one_slip_each, play_again, play_block, receipt_lines, replay_nine, slices_on_paper,
+  start_block, thicknesses,
 }
 
 with test_tabs
@@ -56,9 +56,7 @@ test "a perfect table and a hopeless one each get a smaller dial, and the reason
   expect thicknesses(tab) == [16, 22, 28, 34, 40, 46, 52, 61]
   expect tab.has_text(css(".words"), "You kept all nine apart")
 
-  tab.click("9 settings")
-  tab.click("Try again")
-  play_block(tab, nine_dial, List.filled(9, "5555"))
+  replay_nine(tab, List.filled(9, "5555"))
   tab.click("Your dial")
   expect thicknesses(tab) == [28, 55] and tab.has_text(css(".words"), "All nine ran together")
 }
@@ -68,17 +66,8 @@ test "a block isn't scored if another tab changes her dial in the middle of it" 
   first = after_nine(blurred_nine)
   first.click("Your dial")
   start_block(first)
-
-  second = open_tab("/")
-  second.click("9 settings")
-  second.click("Try again")
-  play_block(second, nine_dial, all_right)
-
-  for _ in 0..20 {
-    first.press("1")
-    wait(2s)
-  }
-
+  replay_nine(open_tab("/"), all_right)
+  expect finish_block(first) == 20
   expect first.has_text(css(".alert"), "That block wasn't scored")
   expect first.is_visible("Call 32 slices") and first.count(css(".matrix")) == 0
 }

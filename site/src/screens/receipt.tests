@@ -1,8 +1,8 @@
 import json
-import test_tabs { BrowserTab, css, open_blank_tab, open_tab }
+import test_tabs { BrowserTab, css, open_tab }
 import ../apprentice {
-  after_nine, all_right, blurred_dial, blurred_nine, five_dial, nine_dial, play_block, play_warm_up,
-  receipt_lines, seven_dial, three_dial,
+  after_nine, all_right, blurred_dial, blurred_nine, five_dial, nine_dial, open_saved, play_again,
+  play_block, play_warm_up, receipt_lines, seven_dial, three_dial,
 }
 import ../rules/dial { Dial, Setting }
 import ../rules/helpers { played }
@@ -72,8 +72,7 @@ test "a worse second try isn't called her best" {
   tab = open_tab("/")
   tab.click("5 settings")
   play_block(tab, five_dial, all_right)
-  tab.click("Try again")
-  play_block(tab, five_dial, ["1122", "1122", "4444", "3355", "4455"])
+  play_again(tab, five_dial, ["1122", "1122", "4444", "3355", "4455"])
   tab.click("Receipt")
   expect tab.is_visible("You held 2 thicknesses in your head")
   expect not tab.has_text(css(".overview"), "your best")
@@ -82,8 +81,7 @@ test "a worse second try isn't called her best" {
 test "nor is a worse second try on the full dial" {
   set_time_limit(2m)
   tab = after_nine(blurred_nine)
-  tab.click("Try again")
-  play_block(tab, nine_dial, List.filled(9, "1111"))
+  play_again(tab, nine_dial, List.filled(9, "1111"))
   tab.click("Receipt")
   expect tab.is_visible("No two thicknesses stayed apart")
   expect tab.has_text(css(".overview"), "your latest block in each round with no second cue")
@@ -119,9 +117,7 @@ test "after any blocks, the receipt's figure is what it says that it is" (histor
 
   if on_own.last_where(block => block.0 == printed) is some((_, score)) { latest[:own] = score }
   most = latest.values().max() else return
-  tab = open_blank_tab()
-  tab.store(:local, "shift", json.encode(shift))
-  tab.visit("/")
+  tab = open_saved(json.encode(shift))
   tab.click("Receipt")
   expect tab.is_visible(headline(most))
   expect tab.texts(css(".slip dl:first-of-type dd")).last() == "{most}"

@@ -1,6 +1,6 @@
 import test_tabs { BrowserTab, css, open_tab, wait }
 import ../apprentice {
-  after_nine, five_dial, one_too_high, play_block, slices_on_paper, start_block, table_rows,
+  after_nine, five_dial, one_too_high, play_again, play_block, start_block, table_rows, thicknesses,
   three_dial,
 }
 
@@ -42,7 +42,7 @@ test "calling every slice one too high keeps nothing apart" {
   expect tab.is_visible("They all ran together")
 
   tab.click("Your dial")
-  expect slices_on_paper(tab).map(slice => slice.thickness) == [28, 55]
+  expect thicknesses(tab) == [28, 55]
 }
 
 test "a setting needs half of its own calls in its box, and exactly half is enough" {
@@ -62,8 +62,7 @@ test "a perfect block and a hopeless one each say so" {
   tab = after_three(["1111", "2222", "3333"])
   expect tab.is_visible("You kept all 3 apart")
 
-  tab.click("Try again")
-  play_block(tab, three_dial, ["2222", "2222", "2222"])
+  play_again(tab, three_dial, ["2222", "2222", "2222"])
   expect tab.is_visible("They all ran together") and table_rows(tab) == [".4.", ".4.", ".4."]
 }
 
