@@ -1,8 +1,11 @@
 // She never has to scroll between a slice and its keys.
 import json
 import random
-import test_tabs { BrowserTab, css, wait }
-import ./apprentice { expect_in_view, phone, play_warm_up, start_block }
+import test_tabs { BrowserTab, css, open_tab, wait }
+import ./apprentice {
+  all_right, call_slices, expect_in_view, leave_results, nine_dial, phone, play_block, play_warm_up,
+  start_block, thicker_letter, three_dial,
+}
 import ./rules/dial { Dial }
 import ./rules/helpers { played }
 import ./rules/shift { Shift }
@@ -11,46 +14,71 @@ with test_tabs
 
 const slice_and_keys = ".paper, .caption, .key"
 
+// A phone held sideways has room for the tickets and all of the words too.
+const sideways_screen = ".tickets, .words, .paper, .caption, .key"
+
 // Every slice is drawn at the paper's scale.
 fn scale(tab: BrowserTab) -> (F64, F64) {
   paper = tab.bounding_box(css(".paper"))
   (paper.width, paper.height)
 }
 
+// Each key is tapped four times, and every other call is wrong, which has the longest prompt.
+const half_right: List<Text> = [
+  "1212", "2323", "3434", "4545", "5656", "6767", "7878", "8989", "9191",
+]
+
 // Taps through the warm-up, the nine and each cue, and starts each block from its lesson.
-fn tap_through(width: Int, height: Int) {
+fn tap_through(width: Int, height: Int, is_sideways: Bool = false) {
   tab = phone(width, height)
-  for _ in 0..8 {
-    expect_in_view(tab, slice_and_keys, 4, width, height)
-    tab.tap("A is thicker")
-    expect_in_view(tab, slice_and_keys, 4, width, height)
+  for turn in 0..8 {
+    letter = if (thicker_letter(tab) == "A") == (turn % 2 == 0) { "A" } else { "B" }
+    expect_question_in_view(tab, 2, width, height, is_sideways)
+    tab.tap("{letter} is thicker")
+    expect_question_in_view(tab, 2, width, height, is_sideways)
     wait(2s)
   }
 
   tab.tap("9 settings")
-  in_lesson = scale(tab)
+  first_scale = scale(tab)
   for round in ["9 settings", "Stripes", "Length", "Position"] {
     has_cue = round != "9 settings"
-    parts = if has_cue { "{slice_and_keys}, .announcement" } else { slice_and_keys }
     if has_cue {
       for control in ["Second cue", round] { tab.tap(control) }
     }
 
-    expect scale(tab) == in_lesson
+    in_lesson = tab.bounding_box(css(".paper"))
+    expect scale(tab) == first_scale
     tab.tap("Call 36 slices")
     wait(500ms)
-    expect scale(tab) == in_lesson
+    expect scale(tab) == first_scale
+    if is_sideways { expect tab.bounding_box(css(".paper")) == in_lesson }
 
-    // Each key is tapped four times, so some calls are right and most are wrong.
-    for turn in 0..36 {
-      expect_in_view(tab, parts, 11 + Int(has_cue), width, height)
-      tab.tap("Call {turn % 9 + 1}")
-      expect_in_view(tab, parts, 11 + Int(has_cue), width, height)
-      wait(2s)
-    }
+    call_slices(tab, nine_dial, half_right, number => {
+      expect_question_in_view(tab, 9, width, height, is_sideways, has_cue: has_cue)
+      tab.tap("Call {number}")
+      expect_question_in_view(tab, 9, width, height, is_sideways, has_cue: has_cue)
+    })
 
-    expect tab.is_visible(css(".matrix"))
+    expect tab.is_visible(css(".matrix")) and tab.is_visible("You named 18 of 36 slices exactly.")
+    expect not tab.overflows_horizontally(css("html"))
   }
+}
+
+fn expect_question_in_view(
+  tab: BrowserTab,
+  keys: Int,
+  width: Int,
+  height: Int,
+  is_sideways: Bool,
+  has_cue: Bool = false,
+) {
+  parts = if has_cue { "{slice_and_keys}, .announcement" } else { slice_and_keys }
+  expect_in_view(tab, parts, 2 + keys + Int(has_cue), width, height)
+  if not is_sideways { return }
+
+  expect_in_view(tab, sideways_screen, 4 + keys, width, height)
+  if has_cue { expect_in_view(tab, ".key .reminder", keys, width, height) }
 }
 
 test "on a small phone held upright, every slice is in view with its keys" {
@@ -59,19 +87,19 @@ test "on a small phone held upright, every slice is in view with its keys" {
   tap_through(width, height)
 }
 
-test "so it is on a phone held sideways" {
+test "on a phone held sideways, every slice is in view with its keys, its words and the tickets" {
   set_time_limit(5m)
   (width, height) = each((540, 375), (667, 375), (844, 390))
-  tap_through(width, height)
+  tap_through(width, height, is_sideways: true)
 }
 
-test "so it is in a window just over 500 high" {
+test "in a window just over 500 high, every slice is in view with its keys" {
   set_time_limit(5m)
   (width, height) = each((600, 501), (800, 520), (911, 512))
   tap_through(width, height)
 }
 
-test "so it is in a larger window" {
+test "on a tablet or a laptop, every slice is in view with its keys" {
   set_time_limit(5m)
   (width, height) = each((820, 600), (1280, 800))
   tap_through(width, height)
@@ -142,12 +170,31 @@ test "in any window that's large enough, a slice is in view with its keys, and h
   }
 }
 
+test "without a touch screen, a slice is in view with its keys, and has one size" {
+  set_time_limit(2m)
+  (width, height) = each((1280, 720), (375, 667), (360, 640))
+  tab = open_tab("/")
+  tab.resize(width, height)
+  expect_in_view(tab, slice_and_keys, 4, width, height)
+
+  tab.store(:local, "shift", saved_nine())
+  for ticket in ["9 settings", "Second cue"] {
+    tab.click(ticket)
+    leave_results(tab)
+    in_lesson = scale(tab)
+    start_block(tab)
+    expect_in_view(tab, slice_and_keys, 11, width, height)
+    expect scale(tab) == in_lesson
+    stop_block(tab)
+  }
+}
+
 fn scroll_to_foot(tab: BrowserTab) {
   tab.scroll_by(css("#heading"), 0.0, 5000.0)
   wait(1s)
 }
 
-test "nor does it matter how far she had scrolled, or that a toast is still up" {
+test "a slice is in view with its keys however far she had scrolled, and clear of any toast" {
   set_time_limit(5m)
   (width, height) = each((360, 550), (540, 375), (700, 561), (820, 661), (821, 561), (1280, 640))
   tab = phone(width, height, saved: saved_nine())
@@ -186,4 +233,24 @@ test "the warm-up is in view under either warning about saving, in a window with
     tab.resize(width, height)
     expect_in_view(tab, "{slice_and_keys}, .alert", 5, width, height)
   }
+}
+
+test "on a phone held sideways, no warning or toast gets in the way of a slice and its keys" {
+  set_time_limit(2m)
+  (width, height) = each((667, 375), (844, 390))
+  tab = phone(width, height, saved: `{broken`)
+  expect_in_view(tab, "{sideways_screen}, .alert", 7, width, height)
+
+  tab.set_storage_full(true)
+  tab.tap("3 settings")
+  play_block(tab, three_dial, all_right)
+  tab.tap("Receipt")
+  tab.tap("Copy the receipt")
+  tab.tap("Warm-up")
+  expect_in_view(tab, "{slice_and_keys}, .alert", 5, width, height)
+
+  tab.tap("9 settings")
+  tab.tap("Call 36 slices")
+  wait(500ms)
+  expect_in_view(tab, "{slice_and_keys}, .toast", 12, width, height)
 }
