@@ -175,7 +175,7 @@ test "a double click doesn't ask for the change whose button comes up under it" 
   expect confirmation(tab) == "This dial is confirmed."
 }
 
-test "if they all ran together she gets the two halves, and on those there's no offer" {
+test "if her settings all ran together, a merge gives two halves, on which none is offered" {
   set_time_limit(2m)
   tab = after_confirming()
   play_again(tab, dial_of_three, all_ones)

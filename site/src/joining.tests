@@ -39,7 +39,7 @@ test "the results name the worst mix-up of her latest block" {
   expect mix_up(tab) == "Your worst mix-up was 2 and 3, on 1 slice."
 }
 
-test "in a tie, she's offered the two neighbors that her table boxes together" {
+test "if mix-ups tie, she's offered a join of the two neighbors that her table boxes together" {
   (rows, named, button, runs, dial) = each(
     (
       ["2211", "2222", "4333", "3444"],
@@ -78,7 +78,7 @@ test "a box doesn't outweigh more slices, or settle a tie in which all or none a
   expect mix_up(tab).starts_with("Your worst mix-up was 2 and 4, on 1 slice.")
 }
 
-test "none is named or offered if she kept all apart, or on the nine" {
+test "no mix-up is named and no join is offered if she kept all apart, or on the nine" {
   tab = after_block(["1111", "2223", "3333", "4444"])
   expect tab.is_visible("You kept all 4 apart") and mix_up(tab) == "" and offers(tab).is_empty()
 
@@ -150,7 +150,7 @@ test "joining back finds the old dial still confirmed, and its lesson says how s
   expect tab.has_text(css(".origin"), "You merged what you mixed up")
 }
 
-test "on a dial of eight, the other mix-up is left as it is" {
+test "a join on a dial of eight leaves her second worst mix-up as it is" {
   set_time_limit(2m)
   tab = after_nine(all_right)
   tab.click("Your dial")
@@ -172,7 +172,7 @@ test "two settings that aren't neighbors are named, but can't be joined" {
   expect offers(tab) == [merge]
 }
 
-test "if they all ran together she can join her way down to two settings, but no further" {
+test "if her settings all ran together, she can join her way down to two, but no further" {
   set_time_limit(2m)
   tab = after_block(List.filled(4, "3333"))
   expect tab.is_visible("They all ran together")

@@ -55,7 +55,7 @@ test "an old table is scored by today's rule, and a score on the dial that it us
   expect tab.texts(css(".overview tbody td")) == ["9 settings", "1 of 9", "4 of 36 (11%)"]
 }
 
-test "the score that went stays gone, even if she earns that dial again, and the rest are kept" {
+test "an old save's dropped score stays gone if she earns its dial again, and the rest are kept" {
   set_time_limit(2m)
   saved = old_shift(split_too_finely.list() + [old_block("three", three_dial, all_right)])
   tab = open_saved(saved.replace(`{"outcomes"`, `{"pairs_right":7,"outcomes"`))
@@ -76,7 +76,7 @@ test "an old score on a dial that's still hers is kept" {
     == ["9 settings | 9 of 9 | 36 of 36 (100%)", "Your own dial | 8 of 8 | 32 of 32 (100%)"]
 }
 
-test "a tab that still has the old page can't bring that score back" {
+test "a tab with an older page can't bring back a score on a dial that's no longer proposed" {
   tab = open_saved(old_shift([]))
   tab.store(:local, "shift", old_shift(split_too_finely))
   expect tab.texts(css("[role=tab]:has(.done)")) == ["9 settings"]
@@ -104,7 +104,7 @@ test "an old block on her own dial is her first on it, so one more good one conf
     old_block("stripes", nine_dial, one_slip_each),
   ])
 
-  // The page before this one saved a cue's plain figure too.
+  // The last page from before she could fit a dial saved a cue's plain figure too.
   tab = open_saved(saved[..saved.size - 1] + each("}", `,"plain_scores":[["stripes",36]]}`))
   tab.reload()
   tab.click("Your dial")
@@ -164,7 +164,7 @@ type OldOrigin is Json = proposed | merged | halved | split(run: Group)
 data OldFitting is Json { origins: Map<OwnDial, OldOrigin> }
 data OldShift is Json { fitting: OldFitting }
 
-test "she can join from such a save, and the page before joining can still read what's saved" {
+test "she can join in a save from before joining, and that page can still read what's saved" {
   tab = open_saved(shift_with_dials())
   for control in ["Use 1, 2–3, 4–5, 6–9", "Last results", "Join just 3 and 4"] {
     tab.click(control)

@@ -25,7 +25,7 @@ test "she's warned of every block that isn't saved, and not just the first" {
   expect is_warned(tab)
 }
 
-test "the warning goes once a save works, and that save has the earlier block too" {
+test "the warning about saving goes once a save works, and that save has the earlier block too" {
   tab = open_tab("/")
   tab.set_storage_full(true)
   play_three(tab, all_right)

@@ -26,7 +26,7 @@ fn play_unscored_block(first: BrowserTab) -> ignorable BrowserTab {
   second
 }
 
-test "the message stays until she starts another block, and isn't beside those that are scored" {
+test "the unscored message stays until she starts another block, and isn't beside a scored one" {
   tab = after_proposal()
   play_unscored_block(tab)
   expect times_told(tab) == 1
@@ -41,7 +41,7 @@ test "the message stays until she starts another block, and isn't beside those t
   expect confirmation(tab) == "This dial is confirmed." and times_told(tab) == 0
 }
 
-test "it goes when she takes another ticket, and comes once for the next that isn't scored" {
+test "the unscored message goes with another ticket, and comes once for the next such block" {
   first = after_proposal()
   second = play_unscored_block(first)
   first.click("Receipt")
@@ -54,7 +54,7 @@ test "it goes when she takes another ticket, and comes once for the next that is
   expect times_told(first) == 1
 }
 
-test "on a phone it's in view, and lies over no key, ticket or button" {
+test "on a phone, the unscored message is in view, and lies over no key, ticket or button" {
   set_time_limit(2m)
   (width, height) = each((360, 640), (667, 375))
   first = after_proposal()

@@ -39,7 +39,9 @@ test "a doubtful setting joins the neighbor that it was called more often" {
   expect split_of(["1111", "1233", "3333"]) == "1 2–3"
 }
 
-test "a tie merges at the thick end" { expect split_of(["1111", "1223", "3333"]) == "1 2–3" }
+test "a tie between groupings merges at the thick end" {
+  expect split_of(["1111", "1223", "3333"]) == "1 2–3"
+}
 
 test "blind guessing on the full dial is hardly ever credited with keeping anything apart" {
   var rng = random.new(1), lucky = 0

@@ -38,7 +38,7 @@ test "the warm-up counts the pairs that she got right, and can be played again" 
   expect tab.is_visible("Thin, regular and thick")
 }
 
-test "its keys do nothing on another screen" {
+test "the warm-up's keys do nothing on another screen" {
   tab = open_tab("/")
   tab.click("3 settings")
   tab.press("a")

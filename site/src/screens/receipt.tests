@@ -78,7 +78,7 @@ test "a worse second try isn't called her best" {
   expect not tab.has_text(css(".overview"), "your best")
 }
 
-test "nor is a worse second try on the full dial" {
+test "a worse second try on the full dial lowers the receipt's headline" {
   set_time_limit(2m)
   tab = after_nine(blurred_nine)
   play_again(tab, nine_dial, List.filled(9, "1111"))

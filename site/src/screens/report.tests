@@ -58,7 +58,7 @@ test "a setting needs half of its own calls in its box, and exactly half is enou
   expect tab.has_text(css(".words"), "at least half of the calls for each setting")
 }
 
-test "a perfect block and a hopeless one each say so" {
+test "the results say when a block was perfect, and when it was hopeless" {
   tab = after_three(["1111", "2222", "3333"])
   expect tab.is_visible("You kept all 3 apart")
 
