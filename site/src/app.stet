@@ -8,7 +8,7 @@ import ./commands
 import ./copier { BrowserCopier, Copier }
 import ./counter { Stage }
 import ./progress
-import ./rules/shift { Round }
+import ./rules/round { Round }
 import ./run
 import ./screens/calling { Calling }
 import ./screens/comparing { Comparing }

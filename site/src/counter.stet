@@ -1,8 +1,10 @@
 // Where she is in the shift, and what's on the counter. None of this outlasts a reload.
 import ./progress
 import ./rules/dial { Dial, Setting }
+import ./rules/outcome { Outcome }
+import ./rules/round { Round }
 import ./rules/sample { Sample }
-import ./rules/shift { Outcome, Refit, Round, Shift }
+import ./rules/shift { Refit, Shift }
 
 // The stages are the tickets along the top of the page. The cue's round is whichever she picks.
 pub table Stage | label: Str   | round: Round? {

@@ -2,7 +2,8 @@
 import storage
 import ./rules/block { Block }
 import ./rules/pairs { PairsRight }
-import ./rules/shift { Refit, Round, Shift }
+import ./rules/round { Round }
+import ./rules/shift { Refit, Shift }
 
 // The slot's own notice stays away once it's dismissed, so the page draws a warning that can't be.
 live saved_shift = storage.slot("shift", Shift(), from_text: Shift.from_saved, shows_notice: false)

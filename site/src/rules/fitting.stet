@@ -3,8 +3,8 @@ import json { Json }
 import ./dial { Setting }
 import ./groups { Group, all_apart_means_named }
 import ./mix_up { MixUp }
+import ./outcome { Outcome }
 import ./own_dial { OwnDial }
-import ./shift { Outcome }
 
 // Her last two blocks on one dial. Nothing depends on any before those. `turn` says when the latest
 // came, among her blocks on all of her dials.

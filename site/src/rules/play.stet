@@ -3,7 +3,7 @@ import ./block { Block, Slice }
 import ./chance { new_seed }
 import ./confusions { Answer }
 import ./dial { Dial, Setting }
-import ./shift { Round }
+import ./round { Round }
 
 pub type Phase = cutting | asking | marked(Answer)
 

@@ -1,75 +1,16 @@
-// A shift is the rounds that she can play, and how the warm-up and each round's latest block went.
+// A shift is all that's saved: how the warm-up and each round's latest block went, and her own
+// dials, with the one that she's on.
 import json { Json }
-import ./block { Block, finished_rows_are_equal, repeats }
-import ./confusions { Confusions }
-import ./dial { Dial, DialSize, Setting, most_settings }
+import ./block { Block }
+import ./dial { Dial, Setting, most_settings }
 import ./fitting { Fitting, Origin }
-import ./groups { Group, finest_split, is_clear_split }
-import ./look { Cue }
-import ./mix_up { MixUp, worst_in }
+import ./mix_up { MixUp }
+import ./outcome { Outcome }
 import ./own_dial { OwnDial }
 import ./pairs { PairsRight }
 import ./proposal { Proposal, propose }
+import ./round { Round }
 import ./verdict { Comparison, Score }
-
-// `own` is played on her current dial. The cues are tried on the full dial, so that the only thing
-// that differs from `nine` is the cue.
-pub table Round | title: Str        | house_size: DialSize? | cue: Cue? {
-  three         | "3 settings"      | 3                     | none
-  five          | "5 settings"      | 5                     | none
-  seven         | "7 settings"      | 7                     | none
-  nine          | "9 settings"      | 9                     | none
-  own           | "Your own dial"   | none                  | none
-  stripes       | "9 with stripes"  | 9                     | :stripes
-  length        | "9 with length"   | 9                     | :length
-  position      | "9 with position" | 9                     | :position
-}
-
-pub Round is Json
-
-// Only a whole block is scored, since part of one has more of some settings than of others.
-pub type Outcome { pub readonly dial: Dial, pub readonly table: Confusions }
-  claim @table.size == @dial.size() and @table.total() == repeats * @dial.size()
-  claim every setting in 1..=@dial.size() { @table.times_cut(setting) == repeats }
-
-pub Outcome is Json
-
-pub fn Outcome.of(block: Block) -> Outcome? {
-  claim (result is none) == not block.is_finished()
-  claim if result is some(outcome) { outcome.dial == block.dial and outcome.table == block.table }
-
-  if not block.is_finished() { return none }
-
-  // Each row's total is the number of times that its setting was dealt.
-  prove every setting in 1..=block.dial.size() { block.table.times_cut(setting) == repeats } by {
-    finished_rows_are_equal(block, setting)
-  }
-
-  Outcome { dial: block.dial, table: block.table }
-}
-
-pub fn Outcome.kept_apart(self) -> Size {
-  // Her score is the size of a clear split, and no clear split is larger.
-  claim any split: List<Group> {
-    is_clear_split(split, @table, @dial.size()) and split.size == result
-  }
-
-  claim every split: List<Group> {
-    if is_clear_split(split, @table, @dial.size()) { split.size <= result }
-  }
-
-  finest_split(@table).size
-}
-
-pub fn Outcome.keeps_all_apart(self) -> Bool { @kept_apart() == @dial.size() }
-
-// A slip or two isn't worth naming if she still kept all apart.
-pub fn Outcome.worst_mix_up(self) -> MixUp? {
-  claim (result is none) == (@kept_apart() == @dial.size())
-  claim if result is some(worst) { worst == worst_in(@table) }
-
-  if @keeps_all_apart() { none } else { worst_in(@table) }
-}
 
 // A change of dial that she asks for. A merge, a join or a split names what she was looking at,
 // since another tab may have moved her on.

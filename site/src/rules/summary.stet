@@ -1,8 +1,10 @@
 // The figures for the end of the shift.
 import fields
 import ./dial { millimeters }
+import ./outcome { Outcome }
 import ./pairs { pair_count }
-import ./shift { Outcome, Round, Shift }
+import ./round { Round }
+import ./shift { Shift }
 import ./verdict { Verdict, judge }
 
 pub data Played {

@@ -2,7 +2,7 @@
 import ../counter
 import ../progress
 import ../rules/look { Cue, Level }
-import ../rules/shift { Round }
+import ../rules/round { Round }
 import ../rules/verdict { Verdict, full_block, judge }
 
 pub view CuePicker(chosen: Round) {

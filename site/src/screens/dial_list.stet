@@ -4,7 +4,7 @@ import extra/data_table { Query }
 import ../counter
 import ../progress
 import ../rules/fitting { Scores }
-import ../rules/shift { Outcome }
+import ../rules/outcome { Outcome }
 
 // There are this many ways to cut the nine into two to eight runs, so one page holds them all.
 const possible_dials = 254

@@ -6,7 +6,7 @@ import ../drawings/slicer { Slicer }
 import ../progress
 import ../rules/block { repeats }
 import ../rules/dial { Dial, millimeters }
-import ../rules/shift { Round }
+import ../rules/round { Round }
 import ../run
 import ./cues { Announcement, CuePicker, LineupOrder }
 import ./keypad { Keypad }

@@ -3,9 +3,10 @@ import ../counter
 import ../drawings/merging { Merging }
 import ../progress
 import ../rules/confusions { Confusions }
+import ../rules/outcome { Outcome }
 import ../rules/own_dial { OwnDial }
 import ../rules/proposal { Basis }
-import ../rules/shift { Outcome, Shift }
+import ../rules/shift { Shift }
 
 pub view HowItWasMade() {
   own = progress.shift.current_dial() else return

@@ -6,7 +6,8 @@ import ../apprentice {
 }
 import ../rules/dial { Dial, Setting }
 import ../rules/helpers { played }
-import ../rules/shift { Round, Shift }
+import ../rules/round { Round }
+import ../rules/shift { Shift }
 
 with test_tabs
 

@@ -2,7 +2,8 @@
 import ../counter
 import ../progress
 import ../rules/groups { Group, finest_split }
-import ../rules/shift { Outcome, Round }
+import ../rules/outcome { Outcome }
+import ../rules/round { Round }
 import ./cues { CuePicker, DidItHelp }
 import ./matrix { Matrix }
 import ./own_dial {
