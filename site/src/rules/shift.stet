@@ -1,5 +1,5 @@
 // A shift is all that's saved: how the warm-up and each round's latest block went, and her own
-// dials, with the one that she's on.
+// dials, with the one that she's on. Its part old_saves opens a save, and refit changes her dial.
 import json { Json }
 import ./block { Block }
 import ./dial { Dial, Setting, most_settings }
@@ -12,9 +12,7 @@ import ./proposal { Proposal, propose }
 import ./round { Round }
 import ./verdict { Comparison, Score }
 
-// A change of dial that she asks for. A merge, a join or a split names what she was looking at,
-// since another tab may have moved her on.
-pub type Refit = merge(OwnDial) | join(OwnDial, MixUp) | split(OwnDial, Setting) | pick(OwnDial)
+part old_saves, refit
 
 pub type Shift {
   pub readonly pairs_right: PairsRight? = none,
@@ -55,71 +53,6 @@ pub fn Shift.new() -> Shift {
   claim every own: OwnDial { result.fitting.scores(own) is none }
 
   Shift { outcomes: Map() }
-}
-
-// Returns none if the text isn't a saved shift. An earlier page may have proposed another dial for
-// the same table, kept just one block on her own dial, and didn't save a cue's plain score.
-pub fn Shift.from_saved(text: Str) -> Shift? {
-  claim (result is none) == (json.try_decode<Shift>(text) is none)
-
-  // The other rounds are as they were saved, and so is her choice of dial.
-  claim if json.try_decode<Shift>(text) is some(saved) and result is some(shift) {
-    shift.pairs_right == saved.pairs_right
-      and shift.current_dial() == saved.current_dial()
-      and every round: Round {
-        round == :own or shift.outcome(round) == saved.outcome(round)
-      }
-  }
-
-  // Each of her dials keeps its scores. An earlier page's block is her first on the proposal, if
-  // that's the dial that it was played on, and otherwise it's dropped.
-  claim if json.try_decode<Shift>(text) is some(saved) and result is some(shift) {
-    every own: OwnDial {
-      if saved.outcomes.get(:own) is some(first)
-          and saved.proposed_dial() == own
-          and first.dial == own.dial()
-          and saved.fitting.scores(own) is none {
-        shift.fitting.scores(own) is some(scores)
-          and scores.previous is none
-          and scores.latest == first
-      } else {
-        shift.fitting.scores(own) == saved.fitting.scores(own)
-      }
-    }
-  }
-
-  // Whatever the text says, a score on her own dial is on the one that she has now.
-  claim if result is some(shift) and shift.outcome(:own) is some(own) {
-    shift.dial_for(:own) == own.dial
-  }
-
-  // A cue keeps its saved figures. If it has none, it's judged against the nine in that save.
-  claim if json.try_decode<Shift>(text) is some(saved) and result is some(shift) {
-    every round: Round {
-      if saved.comparison(round) is some(figures) {
-        shift.comparison(round) == figures
-      } else if round.cue is not none and saved.outcome(round) is not none {
-        shift.comparison(round)?.plain == saved.outcome(:nine)?.table.right()
-      }
-    }
-  }
-
-  var shift = try json.try_decode<Shift>(text)
-  if shift.outcomes.swap_remove(:own) is some(first)
-      and shift.proposed_dial() is some(own)
-      and first.dial == own.dial()
-      and shift.fitting.scores(own) is none {
-    shift.fitting.record(own, first)
-  }
-
-  plain = shift.outcome(:nine)?.table.right() else return shift
-  for round in Round.all {
-    if round.cue is not none and shift.outcomes.has(round) and not shift.plain_scores.has(round) {
-      shift.plain_scores[round] = plain
-    }
-  }
-
-  shift
 }
 
 // The round's latest block. For her own dial, that's the latest on the current one.
@@ -273,45 +206,4 @@ pub fn Shift.record(edit self, round: Round, block: Block) -> Bool {
   }
 
   true
-}
-
-// Returns false unless that change is on offer now.
-pub fn Shift.refit(edit self, request: Refit) -> Bool {
-  claim identical(self, Shift { ..old self, fitting: @fitting })
-  claim if not result { identical(self, old self) }
-  claim result == (old @offer(request) is not none)
-  claim if result { @current_dial() == old @offer(request) }
-
-  (own, origin) = @answer_to(request) else return false
-  @fitting.move_to(own, origin)
-  true
-}
-
-// The dial that a request should lead to.
-spec fn Shift.offer(self, request: Refit) -> OwnDial? {
-  match request {
-    :merge(own) if own == @current_dial() and @outcome(:own) is some(latest) =>
-      own.merged(latest.table)
-    :join(own, pair) if own == @current_dial() and @outcome(:own)?.worst_mix_up() == pair =>
-      own.joined(pair)
-    :split(own, setting) if own == @current_dial() and @fitting.is_confirmed(own) =>
-      own.split(setting)
-    :pick(own) if @outcome(:nine) is not none and @is_listed(own) => own
-    else => none
-  }
-}
-
-fn Shift.answer_to(self, request: Refit) -> (OwnDial, Origin)? {
-  match request {
-    :merge(own) if own == @current_dial() => {
-      has_one_box = @outcome(:own)?.kept_apart() == 1
-      (try @fitting.merge_offer(own), if has_one_box { Origin.halved } else { Origin.merged })
-    }
-    :join(own, pair) if own == @current_dial() =>
-      (try @fitting.join_offer(own, pair), Origin.joined)
-    :split(own, setting) if own == @current_dial() =>
-      (try @fitting.split_offer(own, setting), Origin.split(own.runs[setting - 1]))
-    :pick(own) if @outcomes.has(:nine) and @listed_dials().has(own) => (own, @fitting.origin(own))
-    else => none
-  }
 }
