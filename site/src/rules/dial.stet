@@ -50,6 +50,9 @@ pub fn Dial.house(size: DialSize) -> Dial {
   Dial { thicknesses: List.filled_by(size, i => thinnest + i * (thickest - thinnest) / (size - 1)) }
 }
 
+// The dial that the shop really uses. Her own dials and the cues all build on it.
+pub const full_dial = Dial.house(most_settings)
+
 pub fn Dial.size(self) -> DialSize { @thicknesses.size }
 
 pub fn Dial.thickness(self, setting: Setting) -> Thickness {
@@ -63,4 +66,5 @@ pub fn millimeters(thickness: Thickness) -> Text { "{thickness / 10}.{thickness 
 expect Dial.house(3).thicknesses == [16, 40, 64]
 expect Dial.house(7).thicknesses == [16, 24, 32, 40, 48, 56, 64]
 expect Dial.house(9).thicknesses == [16, 22, 28, 34, 40, 46, 52, 58, 64]
+expect full_dial == Dial.house(9)
 expect millimeters(46) == "4.6 mm"

@@ -1,7 +1,7 @@
 // One of her own dials. Each of its settings stands for a run of the shop's nine.
 import json { Json }
 import ./confusions { Confusions }
-import ./dial { Dial, Setting, most_settings }
+import ./dial { Dial, Setting, full_dial, most_settings }
 import ./groups { Group, covers, finest_split }
 import ./mix_up { MixUp }
 import ./proposal { cut_midway, halves, is_midway }
@@ -32,12 +32,13 @@ pub fn OwnDial.size(self) -> Size { @runs.size }
 // What the slicer is set to for its lessons and blocks.
 pub fn OwnDial.dial(self) -> Dial {
   // Each setting is midway between the ends of its run on the shop's dial.
-  spec shop = Dial.house(most_settings)
   claim result.size() == @size()
   claim every i, run in @runs {
-    is_midway(result.thicknesses[i], shop.thickness(run.first), shop.thickness(run.last))
+    is_midway(result.thicknesses[i], full_dial.thickness(run.first), full_dial.thickness(run.last))
   }
 
+  // This is `full_dial`. Saved blocks are checked against this line as they're read, and Stet can't
+  // prove that every old save still opens if it's reworded.
   cut_midway(Dial.house(most_settings), @runs)
 }
 

@@ -1,7 +1,7 @@
 // The warm-up shows each two neighbors of the full dial side by side, and asks which is thicker.
 import random
 import ./block { Slice }
-import ./dial { Dial, Thickness, most_settings }
+import ./dial { Thickness, full_dial, most_settings }
 import ./look { Look }
 
 pub const pair_count = most_settings - 1
@@ -30,13 +30,12 @@ pub fn Pair.thicker_side(self) -> Side {
 
 // A coin decides which side has the thicker slice.
 pub fn deal_pairs(seed: Int) -> List<Pair> {
-  house = Dial.house(most_settings)
   var rng = random.new(seed)
   var pairs = List<Pair>()
   for thinner in running_order {
     look = Look { across: 0, down: -18, length: 310, stripes: 2, ripple: rng.below(1000) }
     (left, right) = if rng.below(2) == 0 { (thinner, thinner + 1) } else { (thinner + 1, thinner) }
-    pairs.push(side_by_side(house.thickness(left), house.thickness(right), look))
+    pairs.push(side_by_side(full_dial.thickness(left), full_dial.thickness(right), look))
   }
 
   pairs

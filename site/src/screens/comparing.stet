@@ -3,13 +3,11 @@ import ../counter
 import ../drawings/paper { Label, Lineup, Paper }
 import ../drawings/rasher { Rasher }
 import ../drawings/slicer { Slicer }
-import ../rules/dial { Dial, most_settings }
+import ../rules/dial { full_dial }
 import ../rules/pairs { Pair, Side, pair_count }
 import ../warm_up
 import ./calling { Marks }
 import ./cues { LineupOrder }
-
-const full_dial = Dial.house(most_settings)
 
 pub view Comparing() {
   <div class="station">
