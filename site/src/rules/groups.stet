@@ -2,7 +2,7 @@
 // keeps each run apart from the rest?
 import json { Json }
 import ./confusions { Answer, Confusions, box_counts_answers }
-import ./dial { Setting }
+import ./dial { DialSize, Setting }
 
 // The settings from `first` to `last`, with none left out between them.
 pub data Group { first: Setting, last: Setting } where first <= last
@@ -71,6 +71,12 @@ proof fn calls_are_in_or_out(answers: [Answer], group: Group, setting: Setting) 
       + answers.count(answer => answer.cut == setting and not group.has(answer.called))
 
   if answers.size > 0 { calls_are_in_or_out(answers[1..], group, setting) }
+}
+
+// A thin half and a thick half. The thin one gets the odd setting.
+pub fn halves(size: DialSize) -> List<Group> {
+  middle = (size + 1) / 2
+  [Group { first: 1, last: middle }, Group { first: middle + 1, last: size }]
 }
 
 // The groups cover the settings from 1 to `last` in order, with no gap and no overlap.

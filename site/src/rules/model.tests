@@ -6,8 +6,8 @@ import ./dial { Dial }
 import ./groups { finest_split }
 import ./helpers { played_as, table_of }
 import ./mix_up { MixUp }
-import ./own_dial { OwnDial }
-import ./proposal { propose }
+import ./own_dial { OwnDial, cut_midway }
+import ./proposal { choose_groups, propose }
 import ./shift { Shift }
 import ./summary { rounds_played }
 
@@ -90,10 +90,16 @@ test "the groups and the proposed dial agree with trying every split" (seed: Int
   (grid, table) = (grid_of(rows), table_of(rows.map(row => row[..])))
   expect finest_split(table).map(group => (group.first - 1, group.last - 1)) == best_spans(grid)
 
-  proposal = propose(Dial.house(size), table)
   spans = proposed_spans(grid)
-  expect proposal.groups.map(group => (group.first - 1, group.last - 1)) == spans
-  expect proposal.dial.thicknesses == spans.map(span => 16 + 24 * (span.0 + span.1) / (size - 1))
+  thicknesses = spans.map(span => 16 + 24 * (span.0 + span.1) / (size - 1))
+  (groups, _) = choose_groups(table)
+  expect groups.map(group => (group.first - 1, group.last - 1)) == spans
+  expect cut_midway(Dial.house(size), groups).thicknesses == thicknesses
+
+  // Only the nine gives her a dial to play.
+  if size < 9 { return }
+  own = propose(table).own
+  expect spans_in(own) == spans and own.dial().thicknesses == thicknesses
 }
 
 // `blocks` has every block that she has finished on a dial of her own, as the dial, her boxes and

@@ -1,10 +1,9 @@
 // One of her own dials. Each of its settings stands for a run of the shop's nine.
 import json { Json }
 import ./confusions { Confusions }
-import ./dial { Dial, Setting, full_dial, most_settings }
-import ./groups { Group, covers, finest_split }
+import ./dial { Dial, Setting, Thickness, full_dial, most_settings }
+import ./groups { Group, covers, finest_split, halves }
 import ./mix_up { MixUp }
-import ./proposal { cut_midway, halves, is_midway }
 
 // Two dials with the same runs are the same dial, however she came by them.
 pub type OwnDial { pub readonly runs: List<Group> } where 2 <= runs.size < most_settings
@@ -40,6 +39,27 @@ pub fn OwnDial.dial(self) -> Dial {
   // This is `full_dial`. Saved blocks are checked against this line as they're read, and Stet can't
   // prove that every old save still opens if it's reworded.
   cut_midway(Dial.house(most_settings), @runs)
+}
+
+// This rounds down to a tenth of a millimeter.
+spec fn is_midway(middle: Int, thin: Int, thick: Int) -> Bool {
+  0 <= (thick - middle) - (middle - thin) <= 1
+}
+
+// Each setting is in the middle of its group, as far as it can be from both of its edges.
+pub fn cut_midway(house: Dial, groups: [Group]) -> Dial {
+  proved require covers(groups, house.size()) and 2 <= groups.size <= house.size()
+
+  claim result.size() == groups.size
+  claim every i, group in groups {
+    house.thickness(group.first) <= result.thicknesses[i] <= house.thickness(group.last)
+  }
+
+  Dial(groups.map(group => middle_of(house, group)))
+}
+
+fn middle_of(house: Dial, group: Group) -> Thickness {
+  (house.thickness(group.first) + house.thickness(group.last)) / 2
 }
 
 pub fn OwnDial.label(self) -> Text { @runs.map(run => run.label()).join(", ") }

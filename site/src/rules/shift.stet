@@ -71,18 +71,17 @@ pub fn Shift.comparison(self, round: Round) -> Comparison? {
 pub fn Shift.proposal(self) -> Proposal? {
   // It comes from the latest block on the nine with no cue, and from nothing else.
   claim match @outcomes.get(:nine) {
-    some(full) => result == propose(full.dial, full.table)
+    some(full) => result == propose(full.table)
     none => result is none
   }
 
-  full = try @outcomes.get(:nine)
-  propose(full.dial, full.table)
+  propose((try @outcomes.get(:nine)).table)
 }
 
 pub fn Shift.proposed_dial(self) -> OwnDial? {
-  claim result?.runs == @proposal()?.groups
+  claim result == @proposal()?.own
 
-  OwnDial((try @proposal()).groups)
+  @proposal()?.own
 }
 
 // This is none until she has played the nine.

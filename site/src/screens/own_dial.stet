@@ -17,7 +17,7 @@ pub view HowItWasMade() {
 
 fn origin_of(own: OwnDial, shift: Shift) -> Text {
   match shift.fitting.origin(own) {
-    :proposed => if shift.proposal() is some(latest) and latest.groups == own.runs {
+    :proposed => if shift.proposal() is some(latest) and latest.own == own {
       explanation(latest.basis)
     } else {
       "This dial was proposed from an earlier block of yours on the full dial."
