@@ -9,7 +9,7 @@ import ./copier { BrowserCopier, Copier }
 import ./counter { Stage }
 import ./progress
 import ./rules/round { Round }
-import ./run
+import ./in_play
 import ./screens/calling { Calling }
 import ./screens/comparing { Comparing }
 import ./screens/dial_list { DialList }
@@ -53,7 +53,7 @@ view Page() {
       </header>
       <Tickets/>
       // During a block, a phone's keys need the room.
-      if run.current is none {
+      if in_play.current is none {
         <Warning/>
         if counter.is_block_unscored { <Unscored/> }
       }
@@ -69,7 +69,7 @@ view Page() {
 
 view Tickets() {
   // She can't look at another lesson in the middle of a block.
-  live closed = Stage.all.filter(stage => run.current is not none and stage != counter.stage)
+  live closed = Stage.all.filter(stage => in_play.current is not none and stage != counter.stage)
 
   <tabs.Tabs
     id="stages"
@@ -112,8 +112,8 @@ view Unscored() {
 }
 
 view Screen() {
-  if run.current is some(playing) {
-    <Calling playing={playing}/>
+  if in_play.current is some(play) {
+    <Calling play={play}/>
   } else if counter.round is some(round) {
     <RoundScreen round={round}/>
   } else if counter.stage == :warm_up {

@@ -3,12 +3,12 @@ import widgets/shortcuts { Command }
 import ./counter
 import ./rules/dial { Dial, Setting }
 import ./rules/pairs { Side }
-import ./run
+import ./in_play
 import ./warm_up
 
 pub type Action = choose(Side) | cut(Setting) | call(Setting) | stop
 
-pub live available: List<Command<Action>> = if run.current is some(playing) {
+pub live available: List<Command<Action>> = if in_play.current is some(playing) {
   digits(playing.block.dial, "Call", setting => :call(setting))
     + [Command { id: Action.stop, label: "Stop the block", keys: "escape" }]
 } else if counter.outcome is none and counter.dial is some(dial) {
@@ -35,7 +35,7 @@ pub fn perform(action: Action) {
   match action {
     :choose(side) => warm_up.choose(side)
     :cut(setting) => counter.cut_sample(setting)
-    :call(setting) => run.call(setting)
-    :stop => run.stop()
+    :call(setting) => in_play.call(setting)
+    :stop => in_play.stop()
   }
 }

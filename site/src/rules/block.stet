@@ -1,4 +1,4 @@
-// A block is a shuffled run of slices from one dial, which are called one at a time.
+// A block is a shuffled series of slices from one dial, which are called one at a time.
 import random
 import ./confusions { Answer, Confusions, box_counts_answers }
 import ./dial { Dial, Setting, Thickness }

@@ -1,5 +1,5 @@
-// Reads a table of confusions: into how many runs of neighbors can the dial be split, so that she
-// keeps each run apart from the rest?
+// Reads a table of confusions: into how many runs of neighbors can the dial be grouped, so that
+// she keeps each run apart from the rest?
 import json { Json }
 import ./confusions { Answer, Confusions, box_counts_answers }
 import ./dial { DialSize, Setting }
@@ -87,15 +87,15 @@ pub spec fn covers(groups: [Group], last: Int) -> Bool {
     and every i in 1..groups.size { groups[i].first == groups[i - 1].last + 1 }
 }
 
-pub spec fn is_clear_split(groups: [Group], table: Confusions, last: Int) -> Bool {
+pub spec fn is_clear_grouping(groups: [Group], table: Confusions, last: Int) -> Bool {
   covers(groups, last) and every group in groups { group.is_kept_apart(table) }
 }
 
-// The split with the most groups that she keeps apart. Its size is her score.
-pub fn finest_split(table: Confusions) -> List<Group> {
-  claim is_clear_split(result, table, table.size)
+// The grouping with the most groups that she keeps apart. Its size is her score.
+pub fn finest_grouping(table: Confusions) -> List<Group> {
+  claim is_clear_grouping(result, table, table.size)
   claim every other: List<Group> {
-    if is_clear_split(other, table, table.size) { other.size <= result.size }
+    if is_clear_grouping(other, table, table.size) { other.size <= result.size }
   }
 
   // No setting is boxed in a group when most of its slices were called outside that group.
@@ -103,43 +103,45 @@ pub fn finest_split(table: Confusions) -> List<Group> {
     every setting in group.first..=group.last { not group.is_mostly_outside(setting, table) }
   }
 
-  finest_split_up_to(table, table.size) else [Group { first: 1, last: table.size }]
+  finest_grouping_up_to(table, table.size) else [Group { first: 1, last: table.size }]
 }
 
-// Tries every split, of which there are at most 256. Between two with as many groups, the one with
-// more hits wins, and then the one that merges at the thick end, where steps are harder to see.
-fn finest_split_up_to(table: Confusions, last: Int) -> List<Group>? {
+// Tries every grouping, of which there are at most 256. Between two with as many groups, the one
+// with more hits wins, and then the one that merges at the thick end, where steps look smaller.
+fn finest_grouping_up_to(table: Confusions, last: Int) -> List<Group>? {
   require 0 <= last <= table.size
 
-  claim if result is some(groups) { is_clear_split(groups, table, last) }
+  claim if result is some(groups) { is_clear_grouping(groups, table, last) }
   claim every other: List<Group> {
-    if is_clear_split(other, table, last) { result is some(groups) and other.size <= groups.size }
+    if is_clear_grouping(other, table, last) {
+      result is some(groups) and other.size <= groups.size
+    }
   }
 
   if last == 0 { return List<Group>() }
 
   var best: List<Group>? = none
   for first in 1..=last {
-    // No clear split whose last group has been tried has more groups than the best so far.
+    // No clear grouping whose last group has been tried has more groups than the best so far.
     invariant every other: List<Group> {
-      if is_clear_split(other, table, last) and other[other.size - 1].first < first {
+      if is_clear_grouping(other, table, last) and other[other.size - 1].first < first {
         best is some(groups) and other.size <= groups.size
       }
     }
 
-    // A clear split that ends with this group is a clear split of the rest, and one more.
+    // A clear grouping that ends with this group is a clear grouping of the rest, and one more.
     prove every other: List<Group> {
-      if is_clear_split(other, table, last) and other[other.size - 1].first == first {
-        is_clear_split(other[..other.size - 1], table, first - 1)
+      if is_clear_grouping(other, table, last) and other[other.size - 1].first == first {
+        is_clear_grouping(other[..other.size - 1], table, first - 1)
       }
     }
 
     group = Group { first, last }
     if not group.is_kept_apart(table) { continue }
-    var split = finest_split_up_to(table, first - 1) else continue
-    split.push(group)
-    if best is some(leader) and merit(split, table) <= merit(leader, table) { continue }
-    best = split
+    var grouping = finest_grouping_up_to(table, first - 1) else continue
+    grouping.push(group)
+    if best is some(leader) and merit(grouping, table) <= merit(leader, table) { continue }
+    best = grouping
   }
 
   best
@@ -154,23 +156,23 @@ pub proof fn one_name_means_one_group(table: Confusions, a: Setting, b: Setting,
   require 2 * table.cell(a, number) > table.times_cut(a)
   require 2 * table.cell(b, number) > table.times_cut(b)
 
-  claim every group in finest_split(table) { group.has(a) == group.has(b) }
+  claim every group in finest_grouping(table) { group.has(a) == group.has(b) }
 
   // Each setting's group has to have the number.
-  spec split = finest_split(table)
-  prove every group in split {
+  spec grouping = finest_grouping(table)
+  prove every group in grouping {
     if group.has(a) { group.has(number) }
   }
 
-  prove every group in split {
+  prove every group in grouping {
     if group.has(b) { group.has(number) }
   }
 
   // Both settings have a group, and only one group can have the number.
-  prove any group in split { group.has(a) }
-  prove any group in split { group.has(b) }
-  prove every j in 0..split.size {
-    every i in 0..j { split[i].last < split[j].first }
+  prove any group in grouping { group.has(a) }
+  prove any group in grouping { group.has(b) }
+  prove every j in 0..grouping.size {
+    every i in 0..j { grouping[i].last < grouping[j].first }
   }
 }
 
@@ -178,13 +180,13 @@ pub proof fn one_name_means_one_group(table: Confusions, a: Setting, b: Setting,
 pub proof fn perfect_calls_keep_all_apart(table: Confusions) {
   require every answer in table.answers { answer.called == answer.cut }
 
-  claim finest_split(table).size == table.size
+  claim finest_grouping(table).size == table.size
 
-  // The split with each setting by itself is a clear one.
+  // The grouping with each setting by itself is a clear one.
   spec singles =
     range_list(1, table.size + 1).map(setting => Group { first: setting, last: setting })
   prove every group in singles { group.is_kept_apart(table) }
-  prove is_clear_split(singles, table, table.size)
+  prove is_clear_grouping(singles, table, table.size)
 }
 
 // Nor can she score by pressing one key all the way through.
@@ -192,28 +194,28 @@ pub proof fn one_number_keeps_nothing_apart(table: Confusions, number: Setting) 
   require every answer in table.answers { answer.called == number }
   require every setting in 1..=table.size { table.times_cut(setting) > 0 }
 
-  claim finest_split(table).size == 1
+  claim finest_grouping(table).size == 1
 
   // Every group has to have the number, and no two groups share a setting.
-  spec split = finest_split(table)
-  prove every i in 0..split.size { split[i].last <= table.size }
-  prove every group in split { group.has(number) } by {
+  spec grouping = finest_grouping(table)
+  prove every i in 0..grouping.size { grouping[i].last <= table.size }
+  prove every group in grouping { group.has(number) } by {
     prove table.times_cut(group.first) > 0
     prove group.slices(table) > 0
     prove group.hits(table) > 0
   }
 
-  prove split.size < 2 or (split[0].has(number) and split[1].has(number))
+  prove grouping.size < 2 or (grouping[0].has(number) and grouping[1].has(number))
 }
 
 // Keeping all apart takes naming each setting exactly, at least three times in four.
 pub proof fn all_apart_means_named(table: Confusions, setting: Setting) {
-  require finest_split(table).size == table.size and setting <= table.size
+  require finest_grouping(table).size == table.size and setting <= table.size
 
   claim 4 * table.cell(setting, setting) >= 3 * table.times_cut(setting)
 
   // There are as many groups as settings, so each has just one.
-  spec split = finest_split(table)
-  prove split[setting - 1] == Group { first: setting, last: setting }
-  prove split[setting - 1].is_kept_apart(table)
+  spec grouping = finest_grouping(table)
+  prove grouping[setting - 1] == Group { first: setting, last: setting }
+  prove grouping[setting - 1].is_kept_apart(table)
 }

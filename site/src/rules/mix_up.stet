@@ -1,7 +1,7 @@
 // Reads a table of confusions: which two settings did she most often take for each other?
 import ./confusions { Confusions }
 import ./dial { Setting }
-import ./groups { Group, finest_split, perfect_calls_keep_all_apart }
+import ./groups { Group, finest_grouping, perfect_calls_keep_all_apart }
 
 // The two needn't be neighbors.
 pub data MixUp { thinner: Setting, thicker: Setting } where thinner < thicker
@@ -29,7 +29,7 @@ fn MixUp.rank(self, table: Confusions, boxes: [Group]) -> (Int, Bool, Int, Int) 
 }
 
 spec fn are_boxed_neighbors(table: Confusions, a: Setting, b: Setting) -> Bool {
-  b == a + 1 and any box in finest_split(table) { box.first <= a and b <= box.last }
+  b == a + 1 and any box in finest_grouping(table) { box.first <= a and b <= box.last }
 }
 
 // Settings a and b were mixed up less than the pair was, or as often and they don't win the tie.
@@ -48,7 +48,7 @@ pub fn worst_in(table: Confusions) -> MixUp {
     every a in 1..b { result.is_as_bad_as(a, b, table) }
   }
 
-  boxes = finest_split(table)
+  boxes = finest_grouping(table)
   var worst = MixUp { thinner: 1, thicker: 2 }
   for thicker in 3..=table.size {
     for thinner in 1..thicker {
@@ -70,19 +70,19 @@ pub fn worst_in(table: Confusions) -> MixUp {
 // She's never led away from trouble that her table shows. If two neighbors in one of its boxes were
 // mixed up as often as her worst, then her worst is two neighbors in one box too.
 pub proof fn boxed_neighbors_come_first(table: Confusions, box: Group, a: Setting, b: Setting) {
-  require finest_split(table).has(box) and box.first <= a and b == a + 1 and b <= box.last
+  require finest_grouping(table).has(box) and box.first <= a and b == a + 1 and b <= box.last
   require both_ways(table, a, b) >= worst_in(table).slices(table)
 
   spec worst = worst_in(table)
   claim worst.thicker == worst.thinner + 1
-  claim any group in finest_split(table) {
+  claim any group in finest_grouping(table) {
     group.first <= worst.thinner and worst.thicker <= group.last
   }
 }
 
 // She's never told of a mix-up that she didn't make.
 pub proof fn worst_was_made(table: Confusions) {
-  require finest_split(table).size != table.size
+  require finest_grouping(table).size != table.size
 
   claim worst_in(table).slices(table) >= 1
 

@@ -3,7 +3,7 @@
 import json
 import random
 import ./dial { Dial }
-import ./groups { finest_split }
+import ./groups { finest_grouping }
 import ./helpers { played_as, table_of }
 import ./mix_up { MixUp }
 import ./own_dial { OwnDial, cut_midway }
@@ -46,8 +46,8 @@ fn spans_of(cuts: Int, size: Int) -> List<Span> {
 
 // The most groups win, then the most calls inside them, and then the widest at the thick end.
 fn best_spans(grid: [List<Int>]) -> List<Span> {
-  splits = List.filled_by(1 << (grid.size - 1), cuts => spans_of(cuts, grid.size))
-  clear = splits.filter(spans => spans.all(span => passes(grid, span)))
+  groupings = List.filled_by(1 << (grid.size - 1), cuts => spans_of(cuts, grid.size))
+  clear = groupings.filter(spans => spans.all(span => passes(grid, span)))
   best = clear.max_by(
     spans => (
       spans.size,
@@ -82,13 +82,13 @@ fn calls(size: Int, misses: Int, reach: Int, seed: Int) -> List<Text> {
   )
 }
 
-test "the groups and the proposed dial agree with trying every split" (seed: Int) {
+test "the groups and the proposed dial agree with trying every grouping" (seed: Int) {
   set_time_limit(2m)
   size = each(3, 5, 9)
   (misses, reach) = each((1, 1), (5, 1), (8, 2), (10, 8))
   rows = calls(size, misses, reach, seed)
   (grid, table) = (grid_of(rows), table_of(rows.map(row => row[..])))
-  expect finest_split(table).map(group => (group.first - 1, group.last - 1)) == best_spans(grid)
+  expect finest_grouping(table).map(group => (group.first - 1, group.last - 1)) == best_spans(grid)
 
   spans = proposed_spans(grid)
   thicknesses = spans.map(span => 16 + 24 * (span.0 + span.1) / (size - 1))

@@ -3,7 +3,7 @@ import json { Json }
 import ./block { Block, finished_rows_are_equal, repeats }
 import ./confusions { Confusions }
 import ./dial { Dial }
-import ./groups { Group, finest_split, is_clear_split }
+import ./groups { Group, finest_grouping, is_clear_grouping }
 import ./mix_up { MixUp, worst_in }
 
 // Only a whole block is scored, since part of one has more of some settings than of others.
@@ -28,16 +28,16 @@ pub fn Outcome.of(block: Block) -> Outcome? {
 }
 
 pub fn Outcome.kept_apart(self) -> Size {
-  // Her score is the size of a clear split, and no clear split is larger.
-  claim any split: List<Group> {
-    is_clear_split(split, @table, @dial.size()) and split.size == result
+  // Her score is the size of a clear grouping, and no clear grouping is larger.
+  claim any grouping: List<Group> {
+    is_clear_grouping(grouping, @table, @dial.size()) and grouping.size == result
   }
 
-  claim every split: List<Group> {
-    if is_clear_split(split, @table, @dial.size()) { split.size <= result }
+  claim every grouping: List<Group> {
+    if is_clear_grouping(grouping, @table, @dial.size()) { grouping.size <= result }
   }
 
-  finest_split(@table).size
+  finest_grouping(@table).size
 }
 
 pub fn Outcome.keeps_all_apart(self) -> Bool { @kept_apart() == @dial.size() }

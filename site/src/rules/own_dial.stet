@@ -2,7 +2,7 @@
 import json { Json }
 import ./confusions { Confusions }
 import ./dial { Dial, Setting, Thickness, full_dial, most_settings }
-import ./groups { Group, covers, finest_split, halves }
+import ./groups { Group, covers, finest_grouping, halves }
 import ./mix_up { MixUp }
 
 // Two dials with the same runs are the same dial, however she came by them.
@@ -69,7 +69,7 @@ pub fn OwnDial.label(self) -> Text { @runs.map(run => run.label()).join(", ") }
 pub fn OwnDial.merged(self, table: Confusions) -> OwnDial? {
   require table.size == @size()
 
-  spec boxes = finest_split(table)
+  spec boxes = finest_grouping(table)
   spec two_halves = [Group { first: 1, last: 5 }, Group { first: 6, last: 9 }]
   claim (result is none) == (boxes.size == @size() or (boxes.size == 1 and @runs == two_halves))
   claim if boxes.size == 1 and result is some(merged) { merged.runs == two_halves }
@@ -83,7 +83,7 @@ pub fn OwnDial.merged(self, table: Confusions) -> OwnDial? {
   // A merge always gives her another dial, and never a larger one.
   claim if result is some(merged) { merged != self and merged.size() <= @size() }
 
-  kept = finest_split(table)
+  kept = finest_grouping(table)
   runs = if kept.size == 1 { halves(most_settings) } else { kept.map(box => @run_of(box)) }
   if kept.size >= @size() or runs == @runs { return none }
   OwnDial { runs }

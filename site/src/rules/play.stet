@@ -7,7 +7,7 @@ import ./round { Round }
 
 pub type Phase = cutting | asking | marked(Answer)
 
-pub type Run { pub readonly round: Round, pub readonly block: Block, pub readonly phase: Phase }
+pub type Play { pub readonly round: Round, pub readonly block: Block, pub readonly phase: Phase }
   // The block has its round's cue, and no other.
   claim @block.cue == @round.cue
   // A mark is for the latest answer, and any other phase has a slice still to come.
@@ -22,8 +22,8 @@ pub type Run { pub readonly round: Round, pub readonly block: Block, pub readonl
   // The table changes only while a slice is waiting for its call.
   claim every method { old @phase == :asking or @block.table == old @block.table }
 
-// This is the only way to start a run, and it takes no seeds, so a caller can't reuse one.
-pub fn Run.deal(round: Round, dial: Dial) -> Run {
+// This is the only way to put a block in play, and it takes no seeds, so a caller can't reuse one.
+pub fn Play.deal(round: Round, dial: Dial) -> Play {
   claim result.round == round and result.block.dial == dial
   claim result.block.table.total() == 0 and result.slice() is none
 
@@ -34,11 +34,11 @@ pub fn Run.deal(round: Round, dial: Dial) -> Run {
     and Random.below.calls[1].result is some(look_seed)
     and result.block == Block.deal(dial, round.cue, order_seed, look_seed)
 
-  Run { round, block: Block.deal(dial, round.cue, new_seed(), new_seed()), phase: :cutting }
+  Play { round, block: Block.deal(dial, round.cue, new_seed(), new_seed()), phase: :cutting }
 }
 
 // The slice that's on the paper. It stays there while its answer is marked.
-pub fn Run.slice(self) -> Slice? {
+pub fn Play.slice(self) -> Slice? {
   claim (result is none) == (@phase == :cutting)
   claim if @phase is :marked(answer) { result?.thickness == @block.dial.thickness(answer.cut) }
 
@@ -50,7 +50,7 @@ pub fn Run.slice(self) -> Slice? {
 }
 
 // A call counts only while a slice is waiting for one, so a second press can't answer the next.
-pub fn Run.call(edit self, called: Setting) -> Bool {
+pub fn Play.call(edit self, called: Setting) -> Bool {
   claim result == (old @phase == :asking and called <= @block.dial.size())
   claim if not result { identical(self, old self) }
   claim @round == old @round and @block.dial == old @block.dial and @slice() == old @slice()
@@ -73,8 +73,8 @@ pub fn Run.call(edit self, called: Setting) -> Bool {
 
 // Clears a marked slice away, or lays the next on the bare paper. A slice that's waiting for its
 // call stays, and so does the block's last.
-pub fn Run.move_on(edit self) {
-  claim identical(self, Run { ..old self, phase: @phase })
+pub fn Play.move_on(edit self) {
+  claim identical(self, Play { ..old self, phase: @phase })
   claim if old @phase is :marked(_) and not @block.is_finished() { @slice() is none }
   claim (@phase == :asking) == (old @phase is :cutting | :asking)
 

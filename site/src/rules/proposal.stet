@@ -1,7 +1,7 @@
 // The smaller dial that is proposed for her, from her table of confusions.
 import ./confusions { Confusions }
 import ./dial { most_settings }
-import ./groups { Group, covers, finest_split, halves, is_clear_split }
+import ./groups { Group, covers, finest_grouping, halves, is_clear_grouping }
 import ./mix_up { MixUp }
 import ./own_dial { OwnDial }
 
@@ -16,8 +16,8 @@ pub fn propose(table: Confusions) -> Proposal {
   require table.size == most_settings
 
   // She isn't given a setting that she failed to keep apart, or fewer than she could hold.
-  spec score = finest_split(table).size
-  claim if 2 <= score < most_settings { is_clear_split(result.own.runs, table, most_settings) }
+  spec score = finest_grouping(table).size
+  claim if 2 <= score < most_settings { is_clear_grouping(result.own.runs, table, most_settings) }
 
   // Its size is her score, or the nearest to that, and she's told the true reason.
   claim result.own.dial().size() == score.clamp(2, most_settings - 1)
@@ -33,12 +33,12 @@ pub fn choose_groups(table: Confusions) -> (List<Group>, Basis) {
   require table.size >= 3
 
   claim covers(result.0, table.size) and 2 <= result.0.size < table.size
-  claim if 2 <= finest_split(table).size < table.size { result.0 == finest_split(table) }
+  claim if 2 <= finest_grouping(table).size < table.size { result.0 == finest_grouping(table) }
 
-  split = finest_split(table)
-  if split.size == 1 { return (halves(table.size), :nothing_kept) }
-  if split.size >= table.size { return (all_but_the_closest_pair(table), :everything_kept) }
-  (split, :as_measured)
+  grouping = finest_grouping(table)
+  if grouping.size == 1 { return (halves(table.size), :nothing_kept) }
+  if grouping.size >= table.size { return (all_but_the_closest_pair(table), :everything_kept) }
+  (grouping, :as_measured)
 }
 
 fn all_but_the_closest_pair(table: Confusions) -> List<Group> {

@@ -5,22 +5,22 @@ import ../drawings/paper { Paper, Sticker }
 import ../drawings/rasher { Rasher }
 import ../drawings/slicer { Slicer }
 import ../rules/confusions { Answer }
-import ../rules/play { Phase, Run }
-import ../run
+import ../rules/play { Phase, Play }
+import ../in_play
 import ./cues { Announcement }
 import ./keypad { Keypad }
 
-pub view Calling(playing: Run) {
-  live block = playing.block
-  live marked: Answer? = if playing.phase is :marked(answer) { answer } else { none }
+pub view Calling(play: Play) {
+  live block = play.block
+  live marked: Answer? = if play.phase is :marked(answer) { answer } else { none }
   live slice_number = @block.table.total() + Int(@marked is none)
 
   <div class="station">
     <div class="words">
-      <p class="eyebrow">{playing.round.title}</p>
+      <p class="eyebrow">{play.round.title}</p>
       <div class="row">
         <h2 id="heading" tabindex="-1">"Name that slice"</h2>
-        <button class="small end" on.click={run.stop()}>"Stop"</button>
+        <button class="small end" on.click={in_play.stop()}>"Stop"</button>
       </div>
       <p class="tally">"Slice {@slice_number} of {@block.size()} · {@block.table.right()} right"</p>
       <Marks marks={@block.table.answers.map(answer => answer.is_right())} total={@block.size()}/>
@@ -37,24 +37,24 @@ pub view Calling(playing: Run) {
     </div>
     <div class="stage">
       <Paper description="One slice to name">
-        if playing.slice() is some(slice) {
+        if play.slice() is some(slice) {
           <Rasher slice={slice}/>
           if @marked is some(answer) {
             <Sticker slice={slice} setting={answer.cut} is_right={answer.is_right()}/>
           }
         }
       </Paper>
-      <p class="caption" role="status"><Prompt phase={playing.phase}/></p>
+      <p class="caption" role="status"><Prompt phase={play.phase}/></p>
       <Keypad
         dial={@block.dial}
         cue={@block.cue}
         verb="Call"
         marked={@marked}
-        on.press={run.call(value)}
+        on.press={in_play.call(value)}
       />
     </div>
     <div class="machine">
-      <Slicer dial={@block.dial} setting={@marked?.cut} is_cutting={playing.phase == :cutting}/>
+      <Slicer dial={@block.dial} setting={@marked?.cut} is_cutting={play.phase == :cutting}/>
     </div>
   </div>
 }

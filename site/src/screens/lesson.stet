@@ -7,7 +7,7 @@ import ../progress
 import ../rules/block { repeats }
 import ../rules/dial { Dial, millimeters }
 import ../rules/round { Round }
-import ../run
+import ../in_play
 import ./cues { Announcement, CuePicker, LineupOrder }
 import ./keypad { Keypad }
 import ./own_dial { HowItWasMade, SplitButtons }
@@ -53,7 +53,9 @@ pub view Lesson(round: Round, dial: Dial) {
       />
     </div>
     <div class="actions">
-      <button class="primary" on.click={run.start()}>"Call {repeats * dial.size()} slices"</button>
+      <button class="primary" on.click={in_play.start()}>
+        "Call {repeats * dial.size()} slices"
+      </button>
       if progress.shift.outcome(round) is not none {
         <button on.click={counter.lead_to(counter.stage)}>"Last results"</button>
       }

@@ -1,7 +1,7 @@
 // How a finished block went.
 import ../counter
 import ../progress
-import ../rules/groups { Group, finest_split }
+import ../rules/groups { Group, finest_grouping }
 import ../rules/outcome { Outcome }
 import ../rules/round { Round }
 import ./cues { CuePicker, DidItHelp }
@@ -12,7 +12,7 @@ import ./own_dial {
 
 pub view Report(round: Round, outcome: Outcome) {
   live table = outcome.table
-  live groups = finest_split(@table)
+  live groups = finest_grouping(@table)
 
   // The red button keeps her on her own dial until she can hold it.
   live should_stay = round == :own and not progress.shift.is_dial_confirmed()

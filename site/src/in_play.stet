@@ -3,14 +3,14 @@ import widgets/dialog
 import ./counter
 import ./progress
 import ./rules/dial { Setting }
-import ./rules/play { Run }
+import ./rules/play { Play }
 
 // The paper is bare between slices, so that one can't be compared with the next.
 const cutting_time = 400ms
 const time_to_see_right = 600ms
 const time_to_see_wrong = 1400ms
 
-pub var current: Run? = none
+pub var current: Play? = none
 
 live phase = @current?.phase
 
@@ -18,17 +18,17 @@ pub fn start() {
   (some(round), some(dial)) = (counter.round, counter.dial) else return
   if @current is not none { return }
 
-  @current = Run.deal(round, dial)
+  @current = Play.deal(round, dial)
   counter.begin_block()
 }
 
 pub fn call(setting: Setting) {
-  var run = @current else return
-  if not run.call(setting) { return }
+  var play = @current else return
+  if not play.call(setting) { return }
 
   // The block is saved at its last call, without waiting for that call's mark to clear.
-  if run.block.is_finished() { counter.end_block(progress.record(run.round, run.block)) }
-  @current = run
+  if play.block.is_finished() { counter.end_block(progress.record(play.round, play.block)) }
+  @current = play
 }
 
 task keep_pace {
@@ -46,14 +46,14 @@ task keep_pace {
 
 fn move_on() {
   if @current?.block.is_finished() == true { leave() }
-  if edit @current is some(run) { run.move_on() }
+  if edit @current is some(play) { play.move_on() }
 }
 
 pub action stop() {
   skip if running
 
-  run = @current else return
-  has_calls_to_lose = run.block.table.total() > 0 and not run.block.is_finished()
+  play = @current else return
+  has_calls_to_lose = play.block.table.total() > 0 and not play.block.is_finished()
   if has_calls_to_lose and not await confirm_stop() { return }
   leave()
 }
