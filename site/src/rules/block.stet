@@ -88,13 +88,7 @@ pub proof fn order_ignores_looks(dial: Dial, order_seed: Int, a: (Cue?, Int), b:
 pub proof fn looks_never_hint(a: Block, b: Block, turn: Size) {
   require a.look_seed == b.look_seed and a.cue == b.cue and turn < a.size() and turn < b.size()
 
-  spec first = a.slice(turn).look
-  spec second = b.slice(turn).look
-  claim a.cue == :position or first.across == second.across
-  claim a.cue == :length or first.length == second.length
-  claim a.cue == :stripes or first.stripes == second.stripes
-  claim first.down == second.down and first.ripple == second.ripple
-  claim are_alike_but_for(a.cue, first, second)
+  claim are_alike_but_for(a.cue, a.slice(turn).look, b.slice(turn).look)
 }
 
 // A block's slices rank in the cue's feature as their settings' levels do.
