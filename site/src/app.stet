@@ -55,7 +55,7 @@ view Page() {
       // During a block, a phone's keys need the room.
       if in_play.current is none {
         <Warning/>
-        if counter.is_block_unscored { <Unscored/> }
+        if counter.shows_unscored_message { <Unscored/> }
       }
       <main>
         <tabs.Panel id="stages"><Screen/></tabs.Panel>
@@ -105,7 +105,11 @@ view Warning() {
 view Unscored() {
   <div class="alert warning closable" role="alert">
     <p>"That block wasn't scored, because your shift changed in another tab."</p>
-    <button class="ghost icon small" aria-label="Dismiss" on.click={counter.close_message()}>
+    <button
+      class="ghost icon small"
+      aria-label="Dismiss"
+      on.click={counter.close_unscored_message()}
+    >
       <Icon name={icons.x}/>
     </button>
   </div>

@@ -28,20 +28,23 @@ pub fn Stage.is_done(self, shift: Shift) -> Bool {
   }
 }
 
+// Between blocks, a round shows one of these.
+type LessonOrResults = lesson | results
+
 pub var stage = where_she_left_off(progress.shift)
 var cue_round = Round.stripes
-var is_studying_again = false
+var wanted_screen = LessonOrResults.results
 var last_sample: Sample? = none
 
-// Whether to tell her that her last block wasn't scored. That lasts until she closes the message,
-// starts another block or takes another ticket.
-pub var is_block_unscored = false
+// "That block wasn't scored" shows until she closes it, starts another block or takes another
+// ticket.
+pub var shows_unscored_message = false
 
 pub live round: Round? = if @stage == :cue { @cue_round } else { @stage.round }
 pub live dial: Dial? = if @round is some(round) { progress.shift.dial_for(round) } else { none }
 
-// A round that she has played opens on its results, and any other on its lesson.
-pub live outcome: Outcome? = if @round is some(round) and not @is_studying_again {
+// The results to show. A round that she hasn't played has none, so it shows its lesson either way.
+pub live outcome: Outcome? = if @round is some(round) and @wanted_screen == :results {
   progress.shift.outcome(round)
 } else {
   none
@@ -70,11 +73,11 @@ fn where_she_left_off(shift: Shift) -> Stage {
   furthest.next() else furthest
 }
 
+// She can take the ticket that she's on, which goes back to its results and leaves the message up.
 pub fn go_to(stage: Stage) {
-  if stage != @stage { @is_block_unscored = false }
+  if stage != @stage { @shows_unscored_message = false }
   @stage = stage
-  @is_studying_again = false
-  @last_sample = none
+  open_afresh(:results)
 }
 
 // A button that changes the screen goes with it, so the focus moves to the new screen. A ticket
@@ -86,37 +89,54 @@ pub fn lead_to(stage: Stage) {
 
 pub fn focus_heading() { Window.focus("heading") }
 
+// No single slice is left on the paper from the screen before.
+fn open_afresh(screen: LessonOrResults) {
+  @wanted_screen = screen
+  show_lineup()
+}
+
 pub fn begin_block() {
-  @is_block_unscored = false
+  @shows_unscored_message = false
   show_lineup()
   focus_heading()
 }
 
 pub fn end_block(is_scored: Bool) {
-  @is_block_unscored = not is_scored
-  go_to(@stage)
+  @shows_unscored_message = not is_scored
+  open_afresh(:results)
 }
 
-pub fn close_message() {
-  @is_block_unscored = false
+pub fn close_unscored_message() {
+  @shows_unscored_message = false
   focus_heading()
 }
 
 pub fn choose_cue(chosen: Round) {
   @cue_round = chosen
-  go_to(:cue)
+  open_afresh(:results)
 }
 
 pub fn study_again() {
-  @is_studying_again = true
+  @wanted_screen = :lesson
   focus_heading()
 }
 
-// The dial that results opens on its lesson, even if she has played it before.
+pub fn show_last_results() {
+  open_afresh(:results)
+  focus_heading()
+}
+
+// The dial that she asks for opens on its lesson, whether or not she has played it. If another tab
+// has taken that offer away, she sees the results as they now stand.
 pub fn refit(request: Refit) {
   is_changed = progress.refit(request)
-  lead_to(:own)
-  @is_studying_again = is_changed
+  open_afresh(if is_changed { :lesson } else { :results })
+  focus_heading()
+}
+
+pub fn begin_new_shift() {
+  @cue_round = :stripes
+  lead_to(:warm_up)
 }
 
 pub fn cut_sample(setting: Setting) {

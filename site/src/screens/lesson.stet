@@ -57,7 +57,7 @@ pub view Lesson(round: Round, dial: Dial) {
         "Call {repeats * dial.size()} slices"
       </button>
       if progress.shift.outcome(round) is not none {
-        <button on.click={counter.lead_to(counter.stage)}>"Last results"</button>
+        <button on.click={counter.show_last_results()}>"Last results"</button>
       }
       if round == :own { <SplitButtons/> }
     </div>

@@ -116,6 +116,5 @@ action start_over() {
 
   progress.erase()
   warm_up.start_again()
-  counter.choose_cue(:stripes)
-  counter.lead_to(:warm_up)
+  counter.begin_new_shift()
 }
