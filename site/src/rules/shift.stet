@@ -78,11 +78,7 @@ pub fn Shift.proposal(self) -> Proposal? {
   propose((try @outcomes.get(:nine)).table)
 }
 
-pub fn Shift.proposed_dial(self) -> OwnDial? {
-  claim result == @proposal()?.own
-
-  @proposal()?.own
-}
+pub fn Shift.proposed_dial(self) -> OwnDial? { @proposal()?.own }
 
 // This is none until she has played the nine.
 pub fn Shift.current_dial(self) -> OwnDial? {
