@@ -193,7 +193,7 @@ h1, h2, h3 { font-family: var(--font-heading); letter-spacing: -0.01em }
 .marks .miss { border: 4px solid var(--destructive) }
 
 /* In the warm-up or a block, a toast that's left over from the receipt keeps clear of the keys. */
-:root:has(.marks) .toasts { --toasts-inset: 12px 12px auto auto }
+.toasts.clear-of-keys { --toasts-inset: 12px 12px auto auto }
 
 @media (max-width: 1080px) {
   .tickets { gap: 5px }
@@ -273,7 +273,7 @@ h1, h2, h3 { font-family: var(--font-heading); letter-spacing: -0.01em }
   /* The tickets, the prompt and the keys take 136px of the height, and the paper has the rest. */
   .stage .paper { justify-self: center; max-width: calc((100svh - 136px) * 12 / 7) }
 
-  :root:has(.marks) .toasts { --toasts-inset: 44px 12px auto auto }
+  .toasts.clear-of-keys { --toasts-inset: 44px 12px auto auto }
   .toasts { --toasts-inset: auto 12px 12px auto; max-width: calc(100vw - var(--stage-width) - 48px) }
   .words .segmented button { padding: 0 }
   .actions .refit { font-size: 0.85rem }

@@ -17,6 +17,7 @@ import ./screens/lesson { Lesson }
 import ./screens/locked { Locked }
 import ./screens/receipt { Receipt }
 import ./screens/report { Report }
+import ./warm_up
 
 with Copier = BrowserCopier {}
 
@@ -36,6 +37,8 @@ claim never uses network
 
 view Page() {
   var listener = shortcuts.Listener()
+  live is_playing =
+    in_play.current is not none or (counter.stage == :warm_up and warm_up.pair is not none)
 
   // A key that's held down counts once. That includes Enter, which would go on clicking a button.
   fn hear(event: KeyEvent) {
@@ -62,7 +65,7 @@ view Page() {
       </main>
     </div>
     <dialog.ConfirmDialog/>
-    <toasts.ToastList/>
+    <toasts.ToastList class.clear-of-keys={@is_playing}/>
     <tooltips.Tooltips/>
   </div>
 }
