@@ -1,3 +1,5 @@
+/* This sheet has three sections: the parts of the page, the smaller sizes that they take in a small
+   window, and the layouts, which place them and size the paper. */
 @import "stet/look";
 
 @palette { color: #b23a2e; gray: warm }
@@ -19,6 +21,8 @@
   /* A scrollbar that came and went would change the size of the slices between screens. */
   overflow-y: scroll;
 }
+
+/* ---- The parts ---- */
 
 html, body { background: var(--wall) }
 
@@ -75,7 +79,7 @@ h1, h2, h3 { font-family: var(--font-heading); letter-spacing: -0.01em }
 .tickets [aria-selected=true] .done { color: inherit }
 .tickets [role=tab]:disabled { background: none; opacity: 0.6 }
 
-/* Every screen with a slice on it uses this grid, so that the paper is always the same size. */
+/* A station is a screen with the paper or a table of confusions on its stage. */
 .station {
   display: grid;
   grid-template: "stage words" auto "stage actions" 1fr "stage machine" auto / minmax(0, 1fr) 330px;
@@ -88,7 +92,6 @@ h1, h2, h3 { font-family: var(--font-heading); letter-spacing: -0.01em }
   gap: 8px;
   align-content: start;
   width: 100%;
-  max-width: max(480px, (100svh - 290px) * 12 / 7);
   justify-self: center;
 }
 
@@ -195,86 +198,134 @@ h1, h2, h3 { font-family: var(--font-heading); letter-spacing: -0.01em }
 /* In the warm-up or a block, a toast that's left over from the receipt keeps clear of the keys. */
 .toasts.clear-of-keys { --toasts-inset: 12px 12px auto auto }
 
-@media (max-width: 1080px) {
-  .tickets { gap: 5px }
-  .tickets [role=tab] { gap: 3px; padding: 0 4px; font-size: 0.85rem }
-}
+/* ---- Smaller sizes ----
 
-@media (max-width: 820px) {
-  .station { grid-template: "words" "stage" "actions" / minmax(0, 1fr); gap: 14px }
+   A window is narrow up to 820px wide. It's short up to 560px high, or up to 660px if it's narrow.
+   From here on, two media blocks that can both apply never set one selector's property twice. */
+
+/* Narrow or short. */
+@media (width <= 820px), (height <= 560px) {
   .machine { display: none }
-
-  /* The paper has what's left of the height, on the screen with the most words, the warm-up. It goes
-     by the window alone, so that a thickness is the same size on every screen. */
-  :root { --around-paper: 470px }
-  .stage .paper { justify-self: center; max-width: max(300px, (100svh - var(--around-paper)) * 12 / 7) }
-
-  .tickets { display: grid; grid-template-columns: repeat(4, auto); gap: 4px; padding: 0 2px 4px }
-  .tickets [role=tab] { gap: 2px; height: 36px; min-height: 0; padding: 0 2px; font-size: 0.8rem }
-
-  /* The tickets are closed during a block, and the keys need their room. */
-  .tickets:has(:disabled) { display: none }
-
-  .sheet { padding: 12px 10px 14px 6px }
-  .words { gap: 7px; font-size: 0.9rem; line-height: 1.4 }
-  .words h2 { font-size: 1.4rem }
+  .tickets { gap: 4px; padding: 0 2px 4px }
+  .tickets [role=tab] { gap: 2px; min-height: 0; padding: 0 2px; font-size: 0.8rem }
   .keypad { gap: 3px; padding: 0 }
   .marks { gap: 4px }
   .marks span { width: 14px }
-
-  .awning { margin-top: -12px }
-  .shop { padding: 2px 12px 24px; gap: 8px }
-  .sign h1 { font-size: 1.5rem }
 }
 
-/* A short window gives up the trimmings to leave the paper some room. */
-@media (max-width: 820px) and (max-height: 660px), (min-width: 540px) and (max-height: 560px) {
-  :root { --around-paper: 370px }
-  .awning, .machine { display: none }
+/* Narrow. A station has room for just one column. */
+@media (width <= 820px) {
+  .sign h1 { font-size: 1.5rem }
+  .station { grid-template: "words" "stage" "actions" / minmax(0, 1fr); gap: 14px }
+  .sheet { padding: 12px 10px 14px 6px }
+}
+
+/* Short. It gives up the trimmings to leave the paper some room. */
+@media (height <= 560px), (width <= 820px) and (height <= 660px) {
+  .awning { display: none }
 
   /* The title is left for screen readers. */
   .sign { position: absolute; clip-path: inset(50%) }
-  .shop { padding: 6px 12px; gap: 4px }
+  .shop { gap: 4px }
   .shop > .alert { padding: 6px 8px; font-size: 0.8rem; line-height: 1.3 }
 
   .station:has(.paper) { gap: 8px }
   .stage:has(.paper) { gap: 2px }
-  .keypad { gap: 3px; padding: 0 }
   .key { height: 48px; font-size: 1.3rem }
-
   .words { gap: 5px; font-size: 0.85rem; line-height: 1.3 }
   .words h2 { font-size: 1.2rem }
-  .marks { gap: 4px }
-  .marks span { width: 14px }
 }
 
-/* If it's wide too, as on a phone held sideways, the paper, the prompt and the keys are pinned at the
-   left. Everything else goes beside them, so neither a warning nor a scroll can push them out of view. */
-@media (min-width: 540px) and (max-height: 560px) {
-  :root { --stage-width: 60vw; scroll-padding-top: 44px }
-  .shop { max-width: none; padding-top: 0 }
+/* ---- The layouts ----
 
-  .shop .tickets { display: flex; gap: 4px; padding: 0 2px 4px; border-top-width: 4px }
-  .tickets [role=tab] { gap: 2px; height: 32px; min-height: 0; padding: 0 2px; font-size: 0.8rem }
+   Every window has exactly one of these.
+
+     Wide       over 820px wide and over 560px high
+     Sideways   at least 540px wide, and up to 560px high
+     Upright    any other, all of which are narrow
+
+   The paper is as wide as its layout's --paper-width, or as its column if that's less. Each width
+   is what fits the window's height, after three amounts are taken off: what's above the paper, the
+   prompt and keys below it, and some to spare. The first is for the warm-up, which has more words
+   than a block. It goes by the window alone, so that a thickness is one size on every screen. */
+
+:root {
+  --paper-shape: 12 / 7;
+
+  /* Above it are the awning, the title and the tickets. */
+  --wide-paper: max(480px, (100svh - 158px - 108px - 24px) * var(--paper-shape));
+}
+
+.stage .paper { justify-self: center; max-width: var(--paper-width) }
+
+/* In the other layouts too, that's wide enough for the keys or a table of confusions. */
+.stage { max-width: var(--wide-paper) }
+
+/* Wide: a station keeps its two columns, with the words, the buttons and the slicer at the right. */
+@media (width > 820px) and (height > 560px) {
+  :root { --paper-width: var(--wide-paper) }
+
+  /* The tickets close up to stay in one row. */
+  @media (width <= 1080px) {
+    .tickets { gap: 5px }
+    .tickets [role=tab] { gap: 3px; padding: 0 4px; font-size: 0.85rem }
+  }
+}
+
+/* Upright: the words are above the paper, and the tickets are in two rows. */
+@media (width < 540px), (width <= 820px) and (height > 560px) {
+  .tickets { display: grid; grid-template-columns: repeat(4, auto) }
+  .tickets [role=tab] { height: 36px }
+
+  /* The tickets are closed during a block, and the keys need their room. */
+  .tickets:has(:disabled) { display: none }
+
+  @media (height > 660px) {
+    /* Above it are the awning, the title, the tickets and the words. */
+    :root { --paper-width: max(300px, (100svh - 332px - 108px - 30px) * var(--paper-shape)) }
+    .awning { margin-top: -12px }
+    .shop { padding: 2px 12px 24px; gap: 8px }
+    .words { gap: 7px; font-size: 0.9rem; line-height: 1.4 }
+    .words h2 { font-size: 1.4rem }
+  }
+
+  @media (height <= 660px) {
+    /* Above it are the tickets and the words. */
+    :root { --paper-width: max(300px, (100svh - 246px - 84px - 40px) * var(--paper-shape)) }
+    .shop { padding: 6px 12px }
+  }
+}
+
+/* Sideways: the paper, the prompt and the keys are pinned at the left. Everything else goes beside
+   them, so neither a warning nor a scroll can push them out of view. A screen with no paper has the
+   whole width. */
+@media (width >= 540px) and (height <= 560px) {
+  :root {
+    --tickets-height: 44px;
+    --pinned-width: 60vw;
+    --paper-width: calc((100svh - var(--tickets-height) - 84px - 8px) * var(--paper-shape));
+    scroll-padding-top: var(--tickets-height);
+  }
+
+  .shop { max-width: none; padding: 0 12px 6px }
+  .tickets { border-top-width: 4px }
+  .tickets [role=tab] { height: 32px }
 
   .shop:has(.paper) .tickets { position: sticky; top: 0; z-index: 1; background: var(--wall) }
-  .shop:has(.paper) > :is(.alert, main) { margin-left: calc(var(--stage-width) + 12px) }
+  .shop:has(.paper) > :is(.alert, main) { margin-left: calc(var(--pinned-width) + 12px) }
   .station:has(.paper) { grid-template: "words" "actions" / minmax(0, 1fr) }
 
   .stage:has(.paper) {
     position: fixed;
-    top: 44px;
+    top: var(--tickets-height);
     left: 12px;
     justify-self: start;
-    width: var(--stage-width);
+    width: var(--pinned-width);
     max-width: none;
   }
 
-  /* The tickets, the prompt and the keys take 136px of the height, and the paper has the rest. */
-  .stage .paper { justify-self: center; max-width: calc((100svh - 136px) * 12 / 7) }
-
-  .toasts.clear-of-keys { --toasts-inset: 44px 12px auto auto }
-  .toasts { --toasts-inset: auto 12px 12px auto; max-width: calc(100vw - var(--stage-width) - 48px) }
+  .toasts { --toasts-inset: auto 12px 12px auto; max-width: calc(100vw - var(--pinned-width) - 48px) }
+  .toasts.clear-of-keys { --toasts-inset: var(--tickets-height) 12px auto auto }
   .words .segmented button { padding: 0 }
   .actions .refit { font-size: 0.85rem }
 }
