@@ -2,8 +2,8 @@
 import test_tabs { BrowserTab, css, open_tab, role }
 import ./apprentice {
   after_nine, after_proposal, all_right, confirmation, dial_of_four, dial_of_three, eight_dial,
-  four_as_three, listed, merge, play_again, play_block, printed, red_buttons, stretched, table_rows,
-  thicknesses, two_mix_ups,
+  four_as_three, listed, merge, nine_as_four, play_again, play_block, printed, receipt_lines,
+  red_buttons, stretched, table_rows, thicknesses, two_mix_ups,
 }
 
 with test_tabs
@@ -218,4 +218,29 @@ test "she stays on a new dial's lesson when another tab finishes the first block
   first.click("Join just 3 and 4")
   play_block(open_tab("/"), dial_of_three, all_right)
   expect first.is_visible("A dial for your eye") and first.is_visible("Last results")
+}
+
+test "the example in README.md goes as shown, from the nine to the receipt" {
+  set_time_limit(2m)
+  tab = after_nine(nine_as_four)
+  expect tab.is_visible("You kept 4 of 9 apart") and boxes(tab) == ["1", "2–3", "4–5", "6–9"]
+
+  tab.click("Next: Your dial")
+  expect thicknesses(tab) == [16, 25, 37, 55]
+  play_block(tab, dial_of_four, four_as_three)
+  expect tab.is_visible("You kept 3 of 4 apart")
+  expect mix_up(tab) == "Your worst mix-up was 3 and 4, on 4 slices."
+
+  tab.click("Join just 3 and 4")
+  play_block(tab, dial_of_three, all_right)
+  play_again(tab, dial_of_three, all_right)
+  expect confirmation(tab) == "This dial is confirmed."
+  expect receipt_lines(tab) == [
+    "Named on full dial: 16 of 36",
+    "Most kept apart: 4",
+    "Your dial: confirmed",
+    "Your setting 1: 1.6 mm (shop 1)",
+    "Your setting 2: 2.5 mm (shop 2–3)",
+    "Your setting 3: 4.9 mm (shop 4–9)",
+  ]
 }
