@@ -97,6 +97,9 @@ pub fn Shift.listed_dials(self) -> List<OwnDial> {
   var dials = @fitting.played_dials()
   if @current_dial() is some(own) and not dials.has(own) { dials.push(own) }
   if @proposed_dial() is some(own) and not dials.has(own) { dials.push(own) }
+
+  // The list is complete here, and sorting changes no count.
+  prove every own: OwnDial { dials.count_of(own) == Int(@is_listed(own)) }
   dials.sort_by(own => own.label())
   dials.sort_by(own => -own.size())
   dials
